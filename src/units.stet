@@ -1,0 +1,38 @@
+// Turns cases and boxes into single items, which is all that the rest of the program counts.
+import json { Json }
+
+// A number of single items. The limit is far above any storeroom's, and keeps sums from
+// overflowing.
+pub type Units = Int where 0 <= it <= 1_000_000_000_000
+
+pub type PackSize = Units where it >= 1
+pub type Unit = each | box | case
+pub Unit is Json
+
+// How many single items a supply's box and case hold, if it comes in them.
+pub data Packs { per_box: PackSize? = none, per_case: PackSize? = none }
+
+pub type CountError = no_pack_size(Unit) | too_many
+
+pub fn Packs.singles(self, quantity: Units, unit: Unit) -> Units {
+  // A pack's size is never guessed.
+  claim if succeeds {
+    match unit {
+      :each => result == quantity
+      :box => @per_box is some(size) and result == quantity * size
+      :case => @per_case is some(size) and result == quantity * size
+    }
+  }
+
+  known_size: PackSize? = match unit {
+    :each => 1
+    :box => @per_box
+    :case => @per_case
+  }
+
+  pack_size = known_size else fail CountError.no_pack_size(unit)
+  product = quantity.checked_mul(pack_size) else fail CountError.too_many
+  Units.of(product) else fail CountError.too_many
+}
+
+pub fn add(a: Units, b: Units) -> Units { Units.of(a + b) else fail CountError.too_many }
