@@ -1,0 +1,98 @@
+// Works out what's still to come on an order line, given what the storeroom has received.
+import ./shelf { Batch, Day, no_expiry }
+import ./units { Units }
+
+// One part of a split delivery. It has no date if the supplier hasn't committed to one.
+pub data Promise { units: Units, date: Day?, expires: Day = no_expiry }
+
+// The supplier's view of a line. `promises` is for what it doesn't yet count as `delivered`.
+pub data OrderLine {
+  order: Text,
+  line: Int,
+  ordered: Units,
+  delivered: Units = 0,
+  promises: List<Promise> = [],
+}
+
+pub type Status =
+  | not_booked_in  // The supplier says that it was delivered, but the storeroom has no receipt.
+  | overdue(Day)
+  | due(Day)
+  | undated
+
+// A part of an order line that the storeroom hasn't received.
+pub data Incoming { order: Text, line: Int, units: Units, status: Status, expires: Day = no_expiry }
+
+// Returns the stock that the forecast may count on, if any.
+pub fn Incoming.batch(self) -> Batch? {
+  claim match @status {
+    :due(day) => result == Batch { left: @units, arrives: day, expires: @expires }
+    :not_booked_in | :overdue(_) | :undated => result is none
+  }
+
+  :due(day) = @status else return none
+  Batch { left: @units, arrives: day, expires: @expires }
+}
+
+spec fn units_due(part: Incoming) -> Int {
+  if part.status is :due(_) { part.units } else { 0 }
+}
+
+spec fn is_as_promised(part: Incoming, promises: [Promise]) -> Bool {
+  :due(day) = part.status else return true
+  day >= 0 and any promise in promises {
+    promise.date == day and promise.expires == part.expires and part.units <= promise.units
+  }
+}
+
+pub fn OrderLine.outstanding(self, received: Units) -> List<Incoming> {
+  // What has been received and what's still to come add up to the order.
+  claim result.sum(part => part.units) == max(max(@ordered, @delivered) - received, 0)
+
+  // A delivery that was received before the supplier recorded it doesn't stay promised.
+  claim result.sum(part => units_due(part))
+    <= max(@promises.sum(promise => promise.units) - max(received - @delivered, 0), 0)
+
+  // Units are only due on a day that the supplier promised, and that hasn't passed.
+  claim every part in result { is_as_promised(part, @promises) }
+
+  // Nothing says which promise a receipt fulfilled, or which one is stale when they add up to more
+  // than the order. Taking both from the earliest never makes stock seem to come sooner.
+  overpromised = max(@delivered + @promises.sum(promise => promise.units) - @ordered, 0)
+  var to_drop = overpromised + max(received - @delivered, 0)
+  var unplaced = max(@ordered - max(@delivered, received), 0)
+  var parts = List<Incoming>()
+  if @delivered > received { parts.push(@part(@delivered - received, :not_booked_in)) }
+
+  by_date = @promises.sorted_by(promise => promise.date else Int.max_value())
+  spec all_to_drop = to_drop
+  spec all_to_place = unplaced
+  proof permutation_sum(by_date, @promises, promise => promise.units)
+  for at, promise in by_date {
+    invariant 0 <= to_drop <= all_to_drop and unplaced <= all_to_place
+    invariant to_drop == 0 or unplaced == all_to_place
+    invariant all_to_place - unplaced + all_to_drop - to_drop
+      <= by_date[..at].sum(each => each.units)
+    invariant parts.sum(part => part.units)
+      == max(@delivered - received, 0) + all_to_place - unplaced
+    invariant parts.sum(part => units_due(part)) <= all_to_place - unplaced
+    invariant every part in parts { is_as_promised(part, @promises) }
+
+    day = promise.date else continue
+    dropped = min(to_drop, promise.units)
+    to_drop -= dropped
+    kept = promise.units - dropped
+    if kept > 0 {
+      parts.push(@part(kept, if day < 0 { :overdue(day) } else { :due(day) }, promise.expires))
+      unplaced -= kept
+    }
+  }
+
+  if unplaced > 0 { parts.push(@part(unplaced, :undated)) }
+
+  parts
+}
+
+fn OrderLine.part(self, count: Units, status: Status, expires: Day = no_expiry) -> Incoming {
+  Incoming { order: @order, line: @line, units: count, status, expires }
+}

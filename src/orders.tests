@@ -1,0 +1,45 @@
+// Each promise is a number of units and a date.
+fn line_of(ordered: Units, delivered: Units, promises: [(Int, Int?)]) -> OrderLine {
+  listed = promises.map(((count, date)) => Promise { units: count, date })
+  OrderLine { order: "PO-1", line: 1, ordered, delivered, promises: listed }
+}
+
+fn to_come(line: OrderLine, received: Units) -> Text {
+  line.outstanding(received).map(part => "{part.units} {part.status}").join(", ")
+}
+
+test "a split delivery comes on each of its dates, and the rest has none" {
+  expect to_come(line_of(100, 0, [(30, 9), (5, none), (50, 0)]), 0)
+    == "50 due(0), 30 due(9), 20 undated"
+}
+
+test "a receipt that the supplier hasn't recorded comes off the earliest promise" {
+  line = line_of(100, 0, [(60, 9), (40, 2)])
+  expect to_come(line, 40) == "60 due(9)"
+  expect to_come(line, 10) == "30 due(2), 60 due(9)"
+  expect to_come(line, 100) == ""
+  expect to_come(line, 120) == ""
+}
+
+test "an early delivery isn't promised again out of the line's undated rest" {
+  expect to_come(line_of(100, 0, [(40, 2)]), 40) == "60 undated"
+}
+
+test "a receipt that the supplier has recorded isn't taken off twice" {
+  expect to_come(line_of(100, 40, [(60, 9)]), 40) == "60 due(9)"
+}
+
+test "a delivery with no receipt, or a promise that has passed, brings no stock" {
+  line = line_of(100, 40, [(50, -1)])
+  expect to_come(line, 0) == "40 not_booked_in, 50 overdue(-1), 10 undated"
+  expect line.outstanding(0).all(part => part.batch() is none)
+}
+
+test "when a promise is listed beside its replacement, the later one counts" {
+  expect to_come(line_of(100, 0, [(100, 2), (100, 9)]), 0) == "100 due(9)"
+  expect to_come(line_of(100, 0, [(100, 2), (100, none)]), 0) == "100 undated"
+}
+
+test "a line with no promise has no date" {
+  expect to_come(line_of(100, 0, []), 30) == "70 undated"
+}
