@@ -75,3 +75,29 @@ pub fn Shelf.draw(edit self, day: Day, wanted: Units) -> Units {
 
   wanted - missing
 }
+
+// Returns how much of `needs`, which has an entry for each day, would go unmet after `today`.
+fn Shelf.unmet_after(self, today: Day, needs: [Units]) -> Int {
+  var future = copy self, unmet = 0
+  for day in today + 1..needs.size { unmet += needs[day] - future.draw(day, needs[day]) }
+  unmet
+}
+
+// Gives another supply up to `wanted` units today, out of those that this one's own later needs can
+// do without. Today's own need has to be drawn first.
+pub fn Shelf.lend(edit self, today: Day, wanted: Units, own_needs: [Units]) -> Units {
+  claim result <= wanted
+  claim result <= (old @batches).sum(batch => usable(batch, today))
+  claim @batches.sum(batch => batch.left) == (old @batches).sum(batch => batch.left) - result
+
+  // Lend all that's wanted on trial. Each unit that the owner then lacks is one unit too many.
+  var trial = copy self
+  on_hand = trial.draw(today, wanted)
+  if on_hand == 0 { return 0 }
+  unmet = @unmet_after(today, own_needs)
+  too_many: Units = trial.unmet_after(today, own_needs) - unmet
+
+  lent = @draw(today, on_hand - too_many)
+  if @unmet_after(today, own_needs) != unmet { panic("a loan left its lender short") }
+  lent
+}

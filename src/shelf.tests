@@ -21,3 +21,19 @@ test "an empty shelf gives nothing" {
   var shelf = Shelf([])
   expect shelf.draw(0, 4) == 0
 }
+
+test "only what the owner won't need is lent" {
+  var shelf = Shelf([Batch { left: 25 }])
+  expect shelf.lend(0, 100, [10, 10, 10]) == 5
+  expect shelf.lend(0, 100, [10, 10, 10]) == 0
+}
+
+test "stock is lent if a delivery will replace it in time" {
+  var shelf = Shelf([Batch { left: 25 }, Batch { left: 100, arrives: 2 }])
+  expect shelf.lend(0, 100, [10, 10, 10]) == 15
+}
+
+test "an owner that will run short still lends what would expire unused" {
+  var shelf = Shelf([Batch { left: 25, expires: 1 }])
+  expect shelf.lend(0, 100, [10, 10, 10]) == 15
+}
