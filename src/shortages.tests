@@ -1,0 +1,34 @@
+test "a day that's covered ends a shortage, and a day with no need doesn't" {
+  expect find([5, 5, 0, 5, 5, 5], [0, 2, 0, 5, 0, 1])
+    == [Shortage { first: 1, last: 3, units: 7 }, Shortage { first: 5, last: 5, units: 1 }]
+  expect find([5, 0], [0, 0]).is_empty()
+}
+
+const shortage = Shortage { first: 3, last: 5, units: 50 }
+
+fn part(count: Units, status: orders.Status) -> Incoming {
+  Incoming { order: "PO-1", line: 1, units: count, status }
+}
+
+test "the order that would cover the most is chased" {
+  expect shortage.worth_chasing([part(1, :overdue(-2)), part(40, :undated), part(30, :due(6))])
+    == part(40, :undated)
+}
+
+test "of orders that would cover it all, the nearest is chased" {
+  parts = [
+    part(900, :undated),
+    part(800, :due(9)),
+    part(700, :due(6)),
+    part(60, :overdue(-2)),
+    part(50, :not_booked_in),
+  ]
+  for count in 1..=parts.size {
+    expect shortage.worth_chasing(parts[..count]) == parts[count - 1]
+  }
+}
+
+test "an order that's already counted, or would have expired, isn't chased" {
+  expired = Incoming { ..part(50, :overdue(-1)), expires: 2 }
+  expect shortage.worth_chasing([part(50, :due(3)), expired]) is none
+}
