@@ -1,0 +1,34 @@
+// Reads a list that a server sends a page at a time. Both servers page their lists the same way.
+import error
+import json { Json }
+import web
+
+data Page<T> { records: List<T>, next: Text? }
+
+Page<T: Json> is Json
+
+// The program only reads, so a call that fails can simply be made again.
+pub fn with_retries(take api: web.Client) -> web.Client {
+  web.Client { ..api, retry: web.Retry { max_attempts: 3 } }
+}
+
+// Returns the whole list or fails, since a part of it would give a wrong forecast. A list that
+// shifts between pages can repeat a record, which would then be counted twice, so that fails too.
+pub fn read_all<T: Json + Owned>(api: web.Client, path: Url, id_of: fn(T) -> Text) -> List<T> {
+  var records = List<T>(), ids = Set<Text>(), cursors = Set<Text>()
+  var address = copy path
+  loop {
+    Page { records: page, next } = api.get_json<Page<T>>(address)
+    for record in take page {
+      id = id_of(record)
+      if ids.has(id) { fail error.other("{id} is listed twice") }
+      ids.add(id)
+      records.push(record)
+    }
+
+    cursor = next else return records
+    if cursors.has(cursor) { fail error.other("its pages go round in a circle") }
+    cursors.add(cursor)
+    address = path.add_query_param("after", cursor)
+  }
+}

@@ -1,0 +1,33 @@
+fn read_names(edit http: web.FakeHttp) -> List<Text> {
+  api = with_retries(web.Client { site: web.site("https://store.example") })
+  with Http = edit http { read_all<Text>(api, "/names?kind=all", name => name) }
+}
+
+fn serving(bodies: [Str]) -> web.FakeHttp {
+  web.FakeHttp { replies: bodies.map(body => web.reply(200, body)) }
+}
+
+test "every page is read, even after an empty one" {
+  var http = serving([
+    `{"records": ["a"], "next": "p 2"}`,
+    `{"records": [], "next": "p3"}`,
+    `{"records": ["b"], "next": null}`,
+  ])
+  expect read_names(edit http) == ["a", "b"]
+  expect "{http.sent[1].url}" == "https://store.example/names?kind=all&after=p%202"
+}
+
+test "a broken list is refused" {
+  (second_page, reason) = each(
+    (`{"records": ["a"]}`, "listed twice"),
+    (`{"records": [], "next": "p2"}`, "circle"),
+    (`{"error": "try later"}`, "records"),
+  )
+  var http = serving([`{"records": ["a"], "next": "p2"}`, second_page])
+  _ = read_names(edit http) catch e {
+    expect e.operator_message().contains(reason)
+    return
+  }
+
+  expect false
+}

@@ -1,0 +1,51 @@
+// The storeroom's server, which knows the supplies, their lots, their usage and what was received.
+import json { Json }
+import tasks
+import time { Date }
+import web
+import ./pages
+import ./units { PackSize, Unit, Units }
+
+pub data Item is Json {
+  code: Text,
+  name: Text,
+  per_box: PackSize? = none,
+  per_case: PackSize? = none,
+  substitutes: List<Text> = [],
+}
+
+pub data Lot is Json { id: Text, item: Text, quantity: Units, unit: Unit, expires: Date? = none }
+pub data Use is Json { id: Text, item: Text, quantity: Units, unit: Unit, date: Date }
+pub data Receipt is Json { id: Text, order: Text, line: Int, quantity: Units, unit: Unit }
+pub data Records { items: List<Item>, lots: List<Lot>, usage: List<Use>, receipts: List<Receipt> }
+
+pub fn configured() -> web.Client {
+  pages.with_retries(web.from_env(url: "STOREROOM_URL", bearer: "STOREROOM_TOKEN"))
+}
+
+// Reads the usage from `first` through `last`, and the receipts against `orders`.
+pub fn read(api: web.Client, first: Date, last: Date, orders: [Text]) -> Records {
+  // A delivery may be booked in between two calls. If receipts came first, it would be among the
+  // lots and still seem to be incoming.
+  claim before read_receipts(_, _) { read_lots returned _ }
+  claim before read_lots(_) { read_receipts never called }
+
+  items = pages.read_all<Item>(api, "/items", item => "item {item.code}")
+  usage = pages.read_all<Use>(api, "/usage?from={first}&to={last}", used => "usage {used.id}")
+  lots = read_lots(api)
+  receipts = read_receipts(api, orders)
+  Records { items, lots, usage, receipts }
+}
+
+fn read_lots(api: web.Client) -> List<Lot> {
+  pages.read_all<Lot>(api, "/lots", lot => "lot {lot.id}")
+}
+
+fn read_receipts(api: web.Client, orders: [Text]) -> List<Receipt> {
+  by_order = tasks.map(orders, max_tasks: 8, order => {
+    pages.read_all<Receipt>(api, "/receipts?order={order}", receipt => "receipt {receipt.id}")
+      .filter(receipt => receipt.order == order)
+  })
+
+  by_order.flat_map(receipts => receipts)
+}

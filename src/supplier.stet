@@ -1,0 +1,31 @@
+// The supplier's server, which lists the hospital's open order lines.
+import json { Json }
+import time { Date }
+import web
+import ./pages
+import ./units { Unit, Units }
+
+pub data Delivery { quantity: Units, promised: Date? = none, expires: Date? = none }
+
+// Every quantity on a line, including those of its deliveries, is in the line's unit.
+pub data Line {
+  order: Text,
+  line: Int,
+  item: Text,
+  unit: Unit,
+  ordered: Units,
+  delivered: Units,
+  deliveries: List<Delivery> = [],
+}
+
+pub Line is Json
+
+pub fn Line.label(self) -> Text { "order {@order} line {@line}" }
+
+pub fn configured() -> web.Client {
+  pages.with_retries(web.from_env(url: "SUPPLIER_URL", bearer: "SUPPLIER_TOKEN"))
+}
+
+pub fn open_lines(api: web.Client) -> List<Line> {
+  pages.read_all<Line>(api, "/order-lines?status=open", line => line.label())
+}
