@@ -1,0 +1,69 @@
+import ./storeroom { Item, Lot, Receipt, Records, Use }
+import ./supplier { Delivery, Line }
+
+fn march(day: Int) -> Date { Date.of(2027, 3, day) else panic("that's a date") }
+
+const period = Period { today: march(15), weeks_back: 1, weeks_ahead: 1 }
+
+const only_gloves = Records {
+  items: [Item { code: "GLV", name: "Gloves", per_box: 100, per_case: 1000 }],
+  lots: [],
+  usage: [],
+  receipts: [],
+}
+
+fn three_cases(order: Str, line: Int) -> Line {
+  deliveries: List<Delivery> = [Delivery { quantity: 3, promised: march(17), expires: march(20) }]
+  Line { order, line, item: "GLV", unit: :case, ordered: 3, delivered: 0, deliveries }
+}
+
+test "lots and usage are counted in single items and days from today" {
+  records = Records {
+    ..only_gloves,
+    lots: [
+      Lot { id: "1", item: "GLV", quantity: 2, unit: :case, expires: march(14) },
+      Lot { id: "2", item: "GLV", quantity: 7, unit: :each },
+    ],
+    usage: [Use { id: "1", item: "GLV", quantity: 3, unit: :box, date: march(9) }],
+  }
+
+  gloves = combine(records, [], period).supplies[0]
+  expect gloves.lots == [Batch { left: 2000, expires: -1 }, Batch { left: 7 }]
+  expect gloves.needs == [0, 300, 0, 0, 0, 0, 0]
+}
+
+test "receipts come off their own order line, whatever their unit" {
+  records = Records {
+    ..only_gloves,
+    receipts: [
+      Receipt { id: "1", order: "A", line: 1, quantity: 1, unit: :case },
+      Receipt { id: "2", order: "A", line: 1, quantity: 5, unit: :box },
+    ],
+  }
+
+  lines = [three_cases("A", 1), three_cases("A", 2), three_cases("B", 1)]
+  incoming = combine(records, lines, period).supplies[0].incoming
+  expect incoming.map(part => part.units) == [1500, 3000, 3000]
+  expect incoming.all(part => part.status == :due(2) and part.expires == 5)
+}
+
+test "codes that aren't among the items are collected" {
+  records = Records {
+    items: [Item { code: "B", name: "", substitutes: ["X", "A"] }, Item { code: "A", name: "" }],
+    lots: [Lot { id: "1", item: "Z", quantity: 1, unit: :box }],
+    usage: [Use { id: "1", item: "Y", quantity: 1, unit: :box, date: march(9) }],
+    receipts: [],
+  }
+
+  inventory = combine(records, [three_cases("A", 1)], period)
+  expect inventory.unknown_codes == ["GLV", "X", "Y", "Z"]
+  expect inventory.supplies[1].code == "B" and inventory.supplies[1].substitutes == [0]
+}
+
+test "a record that can't be converted is named" {
+  records = Records { ..only_gloves, items: [Item { code: "GLV", name: "Gloves" }] }
+  expect combine(records, [three_cases("A", 1)], period) fails BadRecord {
+    label: "order A line 1 for GLV",
+    reason: :no_pack_size(:case),
+  }
+}
