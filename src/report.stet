@@ -1,0 +1,100 @@
+// Words the forecast for the storekeeper.
+import printf
+import unicode
+import ./forecast { Outcome, Supply }
+import ./orders { Incoming }
+import ./shortages { Shortage }
+import ./supplies { Inventory, Period }
+
+pub data Report { text: Text, has_shortage: Bool }
+
+pub fn make(inventory: Inventory, period: Period) -> Report {
+  days = 7 * period.weeks_ahead
+  outcomes = forecast.play(inventory.supplies, days)
+  short_count = outcomes.count(outcome => outcome.short.any(missing => missing > 0))
+  total = inventory.supplies.size.with_noun("supply", "supplies")
+  unused = inventory.supplies.filter(supply => supply.needs.all(need => need == 0))
+
+  sections: List<Text> = [
+    "From {period.today} through {period.date_of(days - 1)}, {short_count} of {total} will run short.\n",
+    shortage_table(inventory.supplies, outcomes, period),
+    loan_table(inventory.supplies, outcomes, period),
+    code_list("No recent usage, so no demand was forecast", unused.map(supply => copy supply.code)),
+    code_list("Not among the storeroom's items, so left out", inventory.unknown_codes),
+  ]
+  text = sections.filter(section => not section.is_empty()).join("\n")
+  Report { text, has_shortage: short_count > 0 }
+}
+
+fn shortage_table(all: [Supply], outcomes: [Outcome], period: Period) -> Text {
+  var rows = List<List<Text>>()
+  for at, supply in all {
+    for earlier_count, shortage in shortages.find(supply.needs, outcomes[at].short) {
+      rows.push([
+        "{period.date_of(shortage.first)}",
+        "{period.date_of(shortage.last)}",
+        if earlier_count == 0 { "{shortage.first}" } else { "again" },
+        title(supply),
+        shortage.units.with_commas(),
+        advice(shortage.worth_chasing(supply.incoming), period),
+      ])
+    }
+  }
+
+  headings: List<Text> = [
+    "Short from", "Through", "Days of cover", "Supply", "Short by", "Order to chase",
+  ]
+  dated_table(headings, rows, [:left, :left, :right, :left, :right])
+}
+
+fn advice(worth_chasing: Incoming?, period: Period) -> Text {
+  part = worth_chasing else return "none would help, so order more"
+  state: Text = match part.status {
+    :not_booked_in => "said to be delivered, but not booked in"
+    :overdue(day) => "overdue since {period.date_of(day)}"
+    :due(day) => "promised for {period.date_of(day)}"
+    :undated => "with no promised date"
+  }
+
+  "{part.order} line {part.line}: {part.units.with_commas()} {state}"
+}
+
+fn loan_table(all: [Supply], outcomes: [Outcome], period: Period) -> Text {
+  var rows = List<List<Text>>()
+  for at, outcome in outcomes {
+    for lender, loans in outcome.loans.group_by(loan => loan.lender) {
+      rows.push([
+        "{period.date_of(loans[0].day)}",
+        "{period.date_of(loans[loans.size - 1].day)}",
+        title(all[at]),
+        loans.sum(loan => loan.units).with_commas(),
+        title(all[lender]),
+      ])
+    }
+  }
+
+  headings: List<Text> = ["Substitute from", "Through", "Supply", "Items", "Covered by"]
+  dated_table(headings, rows, [:left, :left, :left, :right])
+}
+
+// Each row begins with its date, and the soonest goes first.
+fn dated_table(
+  take headings: List<Text>,
+  take rows: List<List<Text>>,
+  alignments: [unicode.Align],
+) -> Text {
+  if rows.is_empty() { return "" }
+  rows.sort_by(row => row[0][..])
+  rows.insert(0, headings)
+  unicode.format_table(rows, alignments)
+}
+
+fn title(supply: Supply) -> Text { "{supply.code} {supply.name}" }
+
+fn code_list(heading: Str, codes: [Text]) -> Text {
+  if codes.is_empty() {
+    ""
+  } else {
+    "{heading}: {printf.replace_control_chars(codes.join(", "))}\n"
+  }
+}

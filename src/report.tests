@@ -1,0 +1,60 @@
+import time { Date }
+import ./shelf { Batch }
+import ./units
+
+const period = Period {
+  today: Date { year: 2027, month: 3, day: 1 },
+  weeks_back: 4,
+  weeks_ahead: 1,
+}
+
+fn ten_a_day(code: Str, name: Str, stock: units.Units) -> Supply {
+  Supply { code, name, needs: List.filled(7, 10), lots: [Batch { left: stock }] }
+}
+
+test "shortages and substitutes are listed, soonest first" {
+  delivery = Incoming { order: "PO-1", line: 2, units: 20, status: :due(3) }
+  all: List<Supply> = [
+    Supply { ..ten_a_day("A", "Gauze", 25), substitutes: [2] },
+    Supply { ..ten_a_day("B", "Tubing", 15), incoming: [delivery] },
+    ten_a_day("C", "Swabs", 90),
+  ]
+  report = make(Inventory { supplies: all, unknown_codes: [] }, period)
+  expect report.has_shortage
+  expect report.text == """
+    From 2027-03-01 through 2027-03-07, 2 of 3 supplies will run short.
+
+    Short from  Through     Days of cover  Supply    Short by  Order to chase
+    2027-03-02  2027-03-03              1  B Tubing        15  PO-1 line 2: 20 promised for 2027-03-04
+    2027-03-05  2027-03-07              4  A Gauze         25  none would help, so order more
+    2027-03-06  2027-03-07          again  B Tubing        20  none would help, so order more
+
+    Substitute from  Through     Supply   Items  Covered by
+    2027-03-03       2027-03-05  A Gauze     20  C Swabs
+
+    """
+}
+
+test "an all-clear says what it doesn't cover" {
+  all: List<Supply> = [ten_a_day("A", "Gauze", 70), Supply { code: "B", needs: List.filled(7, 0) }]
+  report = make(Inventory { supplies: all, unknown_codes: ["X", "Y\n"] }, period)
+  expect not report.has_shortage
+  expect report.text == """
+    From 2027-03-01 through 2027-03-07, 0 of 2 supplies will run short.
+
+    No recent usage, so no demand was forecast: B
+
+    Not among the storeroom's items, so left out: X, Y\u{FFFD}
+
+    """
+}
+
+test "each kind of order to chase is explained" {
+  (status, words) = each(
+    (orders.Status.not_booked_in, "said to be delivered, but not booked in"),
+    (orders.Status.overdue(-1), "overdue since 2027-02-28"),
+    (orders.Status.undated, "with no promised date"),
+  )
+  expect advice(Incoming { order: "PO-1", line: 2, units: 1200, status }, period)
+    == "PO-1 line 2: 1,200 {words}"
+}
