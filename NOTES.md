@@ -22,3 +22,26 @@ SPEC.md is a brief, so these were decided here. The owner should confirm them.
 5. Lending a substitute never leaves that item short for its own needs.
 6. Every unit of demand that nothing covers shows up in a shortage, counted in single items.
 7. If a server fails or sends something unreadable, I get an error, and never an all-clear.
+
+## Other rules
+- Today is the machine's local date, or that of `TZ`. All of today's demand is taken to be still ahead.
+- Demand that goes unmet isn't carried over to the next day.
+- A shortage lasts until a day's need is met in full. A day with no need doesn't end it. A supply's
+  later shortages say "again" in place of their days of cover.
+- Receipts are matched by order line and total, and not by delivery. What the supplier hasn't recorded
+  yet comes off the earliest promises, as does any excess of promises over the order.
+- What the supplier calls delivered, but the storeroom hasn't booked in, covers nothing.
+- A delivery that's booked in between the reading of the lots and of the receipts is missed by that run,
+  which may warn needlessly. The next run has it.
+- A substitute stands in one for one. Approval goes one way, and doesn't pass on to a substitute's own
+  substitutes.
+- When supplies compete for a substitute, the earlier day gets it, and then the lower code. This doesn't
+  search for the sharing that would leave the least unmet.
+- The order to chase is the supply's own undelivered part that would cover most of the shortage. Ties go
+  to one that isn't booked in, then the earliest date, then one with no date. A part that's due by the
+  shortage's first day, or expires before it, is never named.
+- Supplies with no recent usage, and codes that aren't among the storeroom's items, are named at the end
+  of the report.
+- One bad record stops the whole report: a repeated id, a negative quantity, a pack of unknown size, or
+  more than a trillion items.
+- A call is tried up to three times, for 10 seconds each. A page can be up to 16 MiB.
