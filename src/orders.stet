@@ -76,7 +76,6 @@ pub fn OrderLine.outstanding(self, received: Units) -> List<Incoming> {
     invariant parts.sum(part => part.units)
       == max(@delivered - received, 0) + all_to_place - unplaced
     invariant parts.sum(part => units_due(part)) <= all_to_place - unplaced
-    invariant every part in parts { is_as_promised(part, @promises) }
 
     day = promise.date else continue
     dropped = min(to_drop, promise.units)

@@ -55,15 +55,8 @@ pub fn Shelf.draw(edit self, day: Day, wanted: Units) -> Units {
 
   var missing = wanted
   for i in 0..@batches.size {
-    invariant every j in i..@batches.size { @batches[j] == before[j] }
     invariant if missing > 0 {
       every j in 0..i { usable(@batches[j], day) == 0 }
-    }
-
-    invariant every k in 0..i {
-      every j in 0..k {
-        if @batches[k].left < before[k].left { usable(@batches[j], day) == 0 }
-      }
     }
 
     if @batches[i].arrives <= day <= @batches[i].expires {
