@@ -19,7 +19,7 @@ Substitute from  Through     Supply           Items  Covered by
 2027-01-12       2027-01-13  GLV-M Gloves, M    300  GLV-L Gloves, L
 ```
 
-Every number printed is in single items. `--weeks` says how far to look ahead (6 by default), and
+Quantities are printed in single items. `--weeks` says how far to look ahead (6 by default), and
 `--history` how many past weeks of usage to average (4). Each can be 1 to 52.
 
 | Exit code | Meaning |
@@ -52,9 +52,9 @@ and the next page is asked for with `after=cursor`. The last page has no `next`.
 ## What's proved, and what's tested
 Proved, for every input:
 - A conversion that succeeds multiplies by that supply's own pack size.
-- What's still to come on an order line is the order less what was received, and a receipt that the
-  supplier hasn't recorded comes off its promises. Receipts are always read after the lots. Matching
-  them to their lines is only tested.
+- What's still to come on an order line is what was ordered (or sent, if that's more) less what was
+  received, and a receipt that the supplier hasn't recorded comes off its promises. Receipts are always
+  read after the lots. Matching them to their lines is only tested.
 - An order's units only become stock on a date that the supplier promised and that hasn't passed. That
   every valid promise does become stock is only tested.
 - Each draw on a supply's stock takes all that it can, up to what's wanted, from what has arrived and
