@@ -1,5 +1,7 @@
 // These tests run the real main against fakes of both servers. Each begins on Monday 2027-03-01 at
 // 09:00 UTC.
+import json
+import time
 import server/scenarios {
   Behavior, CommandResult, FakeResponse, PeerRequest, Peers, peer_address, run_command, set_peer,
   set_peer_behavior, start_command,
@@ -7,9 +9,21 @@ import server/scenarios {
 
 with scenarios
 
-// The storeroom has 250 good gloves, and uses 200 each Monday and Thursday. The supplier promises
-// 200 for next Tuesday, but they come early, and are booked in after `calls_until_delivery` calls.
-shared type Servers { calls_until_delivery: Int = 99 }
+// Both servers, as README.md describes them. They send only what's asked for, so asking for the
+// wrong thing gives a wrong report.
+//
+// By default the storeroom has 250 good gloves, and uses 200 each Monday and Thursday. The supplier
+// promises 200 for next Tuesday, but they come early, and are booked in after
+// `calls_until_delivery` calls.
+shared type Servers {
+  items: List<Text> = [gloves],
+  usage: List<Text> = last_week,
+  lots: List<Text> = first_lots,
+  receipts: List<Text> = [],
+  open_lines: List<Text> = [order_line],
+  page_size: Int = 99,
+  calls_until_delivery: Int = -1,
+}
 
 Servers is Peers {
   fn respond(edit self, request: PeerRequest) -> FakeResponse {
@@ -17,40 +31,68 @@ Servers is Peers {
       return FakeResponse { status: 401 }
     }
 
-    is_delivered = @calls_until_delivery <= 0
-    @calls_until_delivery -= 1
-    match request.route {
-      ["GET", "order-lines"] => page([order_line])
-      ["GET", "items"] => page([`{"code":"GLV","name":"Gloves","per_box":100,"per_case":200}`])
-      ["GET", "usage"] => page(usage)
-      ["GET", "lots"] => page(if is_delivered { lots[..] } else { lots[..2] })
-      ["GET", "receipts"] => if is_delivered { page([receipt]) } else { page([]) }
-      else => FakeResponse { status: 404 }
+    if @calls_until_delivery == 0 {
+      @lots.push(delivered_lot)
+      @receipts.push(receipt)
     }
+
+    @calls_until_delivery -= 1
+    records = @list(request) else return FakeResponse { status: 404 }
+    start = request.query.get("after")?.to_int() else 0
+    end = min(start + @page_size, records.size)
+    page(records[start..end], if end < records.size { end } else { none })
   }
+}
+
+fn Servers.list(self, request: PeerRequest) -> List<Text>? {
+  match (request.peer, request.route) {
+    ("supplier", ["GET", "order-lines"]) => match try request.query.get("status") {
+      "open" => @open_lines
+      "closed" => [closed_line]
+      else => none
+    }
+    ("storeroom", ["GET", "items"]) => @items
+    ("storeroom", ["GET", "lots"]) => @lots
+    ("storeroom", ["GET", "usage"]) => {
+      (first, last) = (try request.query.get("from"), try request.query.get("to"))
+      @usage.filter(used => first <= field(used, "date") <= last)
+    }
+    ("storeroom", ["GET", "receipts"]) => {
+      order = try request.query.get("order")
+      @receipts.filter(received => field(received, "order") == order)
+    }
+    else => none
+  }
+}
+
+fn field(record: Str, name: Str) -> Text {
+  json.parse(record).at(name).text() catch e { panic("a fake's record is broken: {e}") }
 }
 
 with Peers = Servers {}
 
+const gloves = `{"code":"GLV","name":"Gloves","per_box":100,"per_case":200}`
 const order_line = `
   {"order":"PO-7","line":1,"item":"GLV","unit":"case","ordered":1,"delivered":0,
    "deliveries":[{"quantity":1,"promised":"2027-03-09"}]}
   `
+const closed_line = `{"order":"PO-1","line":1,"item":"GLV","unit":"box","ordered":9,"delivered":9}`
+const delivered_lot = `{"id":"l3","item":"GLV","quantity":2,"unit":"box"}`
 const receipt = `{"id":"r1","order":"PO-7","line":1,"quantity":2,"unit":"box"}`
 
-const usage: List<Text> = [
+const last_week: List<Text> = [
   `{"id":"u1","item":"GLV","quantity":2,"unit":"box","date":"2027-02-22"}`,
   `{"id":"u2","item":"GLV","quantity":1,"unit":"case","date":"2027-02-25"}`,
 ]
 
-const lots: List<Text> = [
+const first_lots: List<Text> = [
   `{"id":"l1","item":"GLV","quantity":250,"unit":"each","expires":"2028-01-31"}`,
   `{"id":"l2","item":"GLV","quantity":9,"unit":"case","expires":"2027-02-28"}`,
-  `{"id":"l3","item":"GLV","quantity":2,"unit":"box"}`,
 ]
 
-fn page(records: [Text]) -> FakeResponse {
-  FakeResponse { body: "\{\"records\":[{records.join(",")}]}" }
+fn page(records: [Text], next: Int? = none) -> FakeResponse {
+  cursor = if next is some(start) { ",\"next\":\"{start}\"" } else { "" }
+  FakeResponse { body: "\{\"records\":[{records.join(",")}]{cursor}}" }
 }
 
 fn with_servers(time_zone: Str = "UTC0", scene: fn()) {
@@ -99,6 +141,40 @@ test "whenever a delivery is booked in, it isn't counted twice"
   }
 
   with_servers(() => { expect run_command(two_weeks).stdout.contains(shortage) })
+}
+
+// Each of these orders promises 200 gloves for tomorrow, which have already come and been used.
+fn early_deliveries(count: Int) -> Servers {
+  orders = List.filled_by(count, n => "PO-{n}")
+  Servers {
+    open_lines: orders.map(order => order_line.replace("PO-7", order).replace("03-09", "03-02")),
+    receipts: orders.map(order => receipt.replace("PO-7", order).replace("r1", "r-{order}")),
+    page_size: 7,
+  }
+}
+
+test "what was received on any order isn't counted again" with Peers = early_deliveries(20) {
+  with_servers(() => {
+    // Several orders' receipts are read at once, and may come back in any order.
+    result = simulate(only: [], () => run_command(two_weeks))
+    expect result.stdout.ends_with("3  GLV Gloves       550  none would help, so order more\n")
+  })
+}
+
+fn used_once(days_ago: Int) -> Servers {
+  date = time.Date { year: 2027, month: 3, day: 1 }.plus_days(-days_ago) else panic("it's a date")
+  used = `{"id":"u1","item":"GLV","quantity":1,"unit":"each","date":"DATE"}`
+  Servers { usage: [used.replace("DATE", "{date}")], lots: [], open_lines: [] }
+}
+
+test "usage counts from the first day of the history through yesterday" {
+  weeks = each(1, 4, 5, 52)
+  (days_ago, exit_code) = each((0, 0), (1, 1), (7 * weeks, 1), (7 * weeks + 1, 0))
+  with Peers = used_once(days_ago) {
+    with_servers(() => {
+      expect run_command("--history {weeks}").exit_code == exit_code
+    })
+  }
 }
 
 test "today is the date where the storekeeper is" {

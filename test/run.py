@@ -29,6 +29,10 @@ class Servers(http.server.BaseHTTPRequestHandler):
         records = lists[url.path]
         if url.path == "/receipts":
             records = records.get(query["order"], [])
+        elif url.path == "/usage":
+            records = [used for used in records if query["from"] <= used["date"] <= query["to"]]
+        elif url.path == "/order-lines" and query["status"] != "open":
+            records = []
         start = int(query.get("after", 0))
         end = start + PAGE_SIZE
         page = {"records": records[start:end], "next": str(end) if end < len(records) else None}
