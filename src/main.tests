@@ -162,9 +162,8 @@ test "what was received on any order isn't counted again" with Peers = early_del
 }
 
 fn used_once(days_ago: Int) -> Servers {
-  date = time.Date { year: 2027, month: 3, day: 1 }.plus_days(-days_ago) else panic("it's a date")
   used = `{"id":"u1","item":"GLV","quantity":1,"unit":"each","date":"DATE"}`
-  Servers { usage: [used.replace("DATE", "{date}")], lots: [], open_lines: [] }
+  Servers { usage: [used.replace("DATE", date_text(-days_ago))], lots: [], open_lines: [] }
 }
 
 test "usage counts from the first day of the history through yesterday" {
@@ -243,4 +242,177 @@ test "lost output exits with 4" {
     process.close_output()
     expect process.wait_for_exit(1m) == 4
   })
+}
+
+// ## The whole command against a model that follows single items
+
+type Code = gauze | tubing
+type Pack = each | box | case
+type Few = Int where 0 <= it <= 4
+type Date = Int where -1 <= it <= 9  // in days from today
+type PastDate = Int where -15 <= it <= 0
+type OrderedCount = Int where 2 <= it <= 6
+type DeliveredCount = Int where 0 <= it <= 2
+type OneOrTwo = Int where 1 <= it <= 2
+
+data SampleLot { code: Code, count: Few, pack: Pack, expires: Date? }
+data SampleUse { code: Code, count: Few, pack: Pack, date: PastDate }
+data SampleReceipt { count: Few, pack: Pack }
+data SamplePromise { count: Few, date: Date?, expires: Date? }
+
+data SampleLine {
+  code: Code,
+  pack: Pack,
+  ordered: OrderedCount,
+  delivered: DeliveredCount,
+  promises: [SamplePromise; 2],
+  receipts: [SampleReceipt?; 2],
+}
+
+// The lines are the first and the second of two orders.
+data World {
+  lots: [SampleLot; 3],
+  usage: [SampleUse; 10],
+  lines: [SampleLine; 4],
+  history: OneOrTwo,
+  weeks: OneOrTwo,
+}
+
+table pack_size(code: Code, pack: Pack) -> Int {
+  _       | :each => 1
+  :gauze  | :box  => 2
+  :gauze  | :case => 5
+  :tubing | :box  => 3
+  :tubing | :case => 4
+}
+
+fn date_text(day: Int) -> Text {
+  "{time.Date { year: 2027, month: 3, day: 1 }.plus_days(day) else panic("it's a date")}"
+}
+
+// These write ' for each " of the JSON.
+fn date_or_null(day: Int?) -> Text {
+  if day is some(d) { "'{date_text(d)}'" } else { "null" }
+}
+
+fn amount(count: Int, pack: Pack) -> Text { "'quantity':{count},'unit':'{pack.name}'" }
+fn object(fields: Str) -> Text { "\{{fields}}".replace("'", "\"") }
+
+fn World.servers(self) -> Servers {
+  var servers = Servers { items: [], usage: [], lots: [], open_lines: [], page_size: 3 }
+  for code in reverse Code.all {
+    packs = "'per_box':{pack_size(code, :box)},'per_case':{pack_size(code, :case)}"
+    servers.items.push(object("'code':'{code.name}','name':'roll',{packs},'substitutes':null"))
+  }
+
+  for id, lot in @lots {
+    what = "'id':'{id}','item':'{lot.code.name}',{amount(lot.count, lot.pack)}"
+    servers.lots.push(object("{what},'expires':{date_or_null(lot.expires)}"))
+  }
+
+  for id, used in @usage {
+    what = "'id':'{id}','item':'{used.code.name}',{amount(used.count, used.pack)}"
+    servers.usage.push(object("{what},'date':'{date_text(used.date)}'"))
+  }
+
+  for at, line in @lines {
+    key = "'order':'PO {at % 2}','line':{at / 2 + 1}"
+    what = "'item':'{line.code.name}','unit':'{line.pack.name}'"
+    counts = "'ordered':{line.ordered},'delivered':{line.delivered}"
+    deliveries = line.promises.map(promise => {
+      dates = "'promised':{date_or_null(promise.date)},'expires':{date_or_null(promise.expires)}"
+      object("'quantity':{promise.count},{dates}")
+    })
+
+    servers.open_lines.push(object("{key},{what},{counts},'deliveries':[{deliveries.join(",")}]"))
+    for id, slot in line.receipts {
+      got = slot else continue
+      servers.receipts.push(object("'id':'{at}-{id}',{key},{amount(got.count, got.pack)}"))
+    }
+  }
+
+  servers
+}
+
+data Single { first_day: Int, last_day: Int }
+
+// Lines up all that the supplier has sent or promised, keeps the last that the order has room for,
+// and strikes one off the front for each item that was received.
+fn SampleLine.singles(self) -> List<Single> {
+  size = pack_size(@code, @pack)
+  (ordered, delivered) = (size * @ordered, size * @delivered)
+  var promised = List<Single>()
+  for promise in @promises {
+    single = Single { first_day: promise.date else 99, last_day: promise.expires else 99 }
+    promised.grow_by(size * promise.count, single)
+  }
+
+  promised.sort_by(single => single.first_day)
+  sent = List.filled(delivered, Single { first_day: -1, last_day: 99 })
+  all = sent + promised.last_items(ordered - delivered)
+  received = @receipts.sum(slot => slot.map(got => got.count * pack_size(@code, got.pack)) else 0)
+  all[min(received, all.size)..].filter(single => single.first_day >= 0)
+}
+
+fn World.needs_through(self, code: Code, last_day: Int) -> Int {
+  var total = 0
+  for day in 0..=last_day {
+    for used in @usage {
+      if used.code == code and -7 * @history <= used.date < 0 and (day - used.date) % 7 == 0 {
+        total += used.count * pack_size(code, used.pack)
+      }
+    }
+  }
+
+  total.ceil_div(@history)
+}
+
+// Returns each shortage's first day, last day and size.
+fn World.shortages(self, code: Code) -> List<(Int, Int, Int)> {
+  var stock = @lines.filter(line => line.code == code).flat_map(line => line.singles())
+  for lot in @lots.filter(lot => lot.code == code) {
+    single = Single { first_day: 0, last_day: lot.expires else 99 }
+    stock.grow_by(lot.count * pack_size(code, lot.pack), single)
+  }
+
+  stock.sort_by(single => single.last_day)
+  var found = List<(Int, Int, Int)>(), was_short = false
+  for day in 0..7 * @weeks {
+    need = @needs_through(code, day) - @needs_through(code, day - 1)
+    var missing = 0
+    for _ in 0..need {
+      match stock.find_where(single => single.first_day <= day <= single.last_day) {
+        some(at) => _ = stock.remove(at)
+        none => missing += 1
+      }
+    }
+
+    if missing > 0 {
+      (first, _, so_far) = (if was_short { found.pop() } else { none }) else (day, day, 0)
+      found.push((first, day, so_far + missing))
+    }
+
+    if need > 0 { was_short = missing > 0 }
+  }
+
+  found
+}
+
+test "the printed shortages are those of a model" (world: World) {
+  var expected = List<Text>()
+  for code in Code.all {
+    for at, (first, last, size) in world.shortages(code) {
+      cover: Text = if at == 0 { "{first}" } else { "again" }
+      expected.push("{date_text(first)} {date_text(last)} {cover} {code.name} roll {size}")
+    }
+  }
+
+  with Peers = world.servers() {
+    with_servers(() => {
+      result = run_command("--weeks {world.weeks} --history {world.history}")
+      rows = result.stdout.lines().filter(line => line.starts_with("2027"))
+      expect rows.map(row => row.words().list()[..6].join(" ")).sorted() == expected.sorted()
+      expect result.exit_code == if expected.is_empty() { 0 } else { 1 }
+    })
+  }
 }
