@@ -60,8 +60,7 @@ Proved, for every input:
 - Each draw on a supply's stock takes all that it can, up to what's wanted, from what has arrived and
   hasn't expired, earliest expiry first. What's drawn or lent leaves the shelf, so it can't be used again.
 - A supply's shortages add up to its missing units, and no short day comes before the first of them.
-
-Checked at every loan, as the program runs: the lender is left no shorter than it was.
+- A loan leaves its lender no shorter on any later day, and no larger loan would.
 
 Only tested: the day-by-day play that makes those draws and loans (against a model that follows
 single items), the demand projection, dates, the choice of order, the report's text, and the calls to
