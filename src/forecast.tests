@@ -2,7 +2,7 @@ fn supply_of(stock: Units, take needs: List<Units>, take substitutes: List<Size>
   Supply { code: "", needs, lots: [Batch { left: stock }], substitutes }
 }
 
-fn shortfalls(supplies: [Supply]) -> Text {
+fn short_days(supplies: [Supply]) -> Text {
   "{play(supplies, supplies[0].needs.size).map(outcome => copy outcome.short)}"
 }
 
@@ -12,12 +12,12 @@ test "a split delivery covers demand as its parts arrive, and an undated part ne
     Incoming { order: "PO-1", line: 1, units: 5, status: :due(4) },
     Incoming { order: "PO-1", line: 1, units: 99, status: :undated },
   ]
-  expect shortfalls([Supply { ..supply_of(12, [10, 10, 10, 10, 10]), incoming }])
+  expect short_days([Supply { ..supply_of(12, [10, 10, 10, 10, 10]), incoming }])
     == "[[0, 8, 0, 10, 5]]"
 }
 
 test "two supplies don't both get a substitute's spare units" {
-  expect shortfalls([supply_of(0, [4, 4], [2]), supply_of(0, [4, 4], [2]), supply_of(12, [3, 3])])
+  expect short_days([supply_of(0, [4, 4], [2]), supply_of(0, [4, 4], [2]), supply_of(12, [3, 3])])
     == "[[0, 4], [2, 4], [0, 0]]"
 }
 

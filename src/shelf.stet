@@ -23,6 +23,7 @@ pub spec fn is_by_expiry(batches: [Batch]) -> Bool {
 
 pub fn Shelf.new(batches: [Batch]) -> Shelf {
   claim is_permutation(result.batches, batches)
+  claim result.batches == batches.sorted_by(batch => batch.expires)
 
   Shelf { batches: batches.sorted_by(batch => batch.expires) }
 }
