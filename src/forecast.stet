@@ -1,7 +1,11 @@
 // Plays the coming days forward, to find what each supply lacks on each of them.
 import ./orders { Incoming }
-import ./shelf { Batch, Day, Shelf, shortfalls }
+import ./shelf {
+  Batch, Day, Shelf, after_draw, can_spare, is_draw, on_hand, shortfalls, usable_between,
+}
 import ./units { Units }
+
+part proofs/forecast
 
 pub data Supply {
   code: Text,
@@ -36,48 +40,34 @@ pub spec fn borrowed(outcome: Outcome, day: Int) -> Int {
   outcome.loans.sum(loan => if loan.day == day { loan.units } else { 0 })
 }
 
-// Returns an outcome for each supply. When two want the same substitute, the earlier need gets it,
-// and on the same day the supply that's listed first.
-pub fn play(supplies: [Supply], days: Size) -> List<Outcome> {
-  require supplies.all(supply => supply.needs.size == days)
-  claim result.size == supplies.size
-
-  // What a supply's own stock can't cover is either borrowed or short. So lending costs it nothing.
-  claim every at, outcome in result { is_accounted_for(supplies[at], outcome, days) }
-
-  var shelves = supplies.map(supply => supply.shelf())
-  var outcomes = List.filled(supplies.size, Outcome {})
-  for day in 0..days {
-    invariant shelves.size == supplies.size and outcomes.size == supplies.size
-    invariant every at, supply in supplies {
-      is_accounted_for(supply, outcomes[at], day) and is_on_course(supply, shelves[at], day)
-    }
-
-    // Every supply meets its own need before any borrows.
-    for at, supply in supplies {
-      invariant shelves.size == supplies.size and outcomes.size == supplies.size
-      invariant every other, each in supplies {
-        next = if other < at { day + 1 } else { day }
-        is_accounted_for(each, outcomes[other], next) and is_on_course(each, shelves[other], next)
-      }
-
-      supply.meet_need(day, edit shelves[at], edit outcomes[at])
-    }
-
-    for at, supply in supplies {
-      invariant shelves.size == supplies.size and outcomes.size == supplies.size
-      invariant every other, each in supplies {
-        is_accounted_for(each, outcomes[other], day + 1)
-          and is_on_course(each, shelves[other], day + 1)
-      }
-
-      supply.borrow(day, supplies, edit shelves, edit outcomes[at])
-    }
-  }
-
-  outcomes
+pub spec fn lent_to(outcome: Outcome, lender: Int, day: Int) -> Int {
+  outcome.loans.sum(loan => if loan.day == day and loan.lender == lender { loan.units } else { 0 })
 }
 
+pub spec fn lent(outcomes: [Outcome], lender: Int, day: Int) -> Int {
+  outcomes.sum(outcome => lent_to(outcome, lender, day))
+}
+
+// What the outcomes say that a supply's stock covered on a day, for itself and for others.
+pub spec fn used(supplies: [Supply], outcomes: [Outcome], at: Int, day: Int) -> Int {
+  supply = supplies.get(at) else return 0
+  outcome = outcomes.get(at) else return 0
+  own = (supply.needs.get(day) else 0) - (outcome.short.get(day) else 0) - borrowed(outcome, day)
+  own + lent(outcomes, at, day)
+}
+
+// A supply's stock on the morning of `day`, if all that it covered was drawn earliest expiry first.
+pub spec fn stock_on(supplies: [Supply], outcomes: [Outcome], at: Int, day: Int) -> [Batch] {
+  decreases day
+
+  supply = supplies.get(at) else return []
+  if day <= 0 { return stock_of(supply) }
+  before = stock_on(supplies, outcomes, at, day - 1)
+  after_draw(before, day - 1, used(supplies, outcomes, at, day - 1))
+}
+
+// What a supply's own stock can't cover is either borrowed or short, so lending costs it nothing.
+// It only borrows from its approved substitutes.
 pub spec fn is_accounted_for(supply: Supply, outcome: Outcome, days: Int) -> Bool {
   outcome.short.size == days
     and days <= lacks_alone(supply).size
@@ -89,10 +79,69 @@ pub spec fn is_accounted_for(supply: Supply, outcome: Outcome, days: Int) -> Boo
     }
 }
 
-// From `day` on, the shelf will serve its owner just as if it had never lent anything.
-spec fn is_on_course(supply: Supply, stock: Shelf, day: Int) -> Bool {
-  0 <= day <= lacks_alone(supply).size
-    and shortfalls(stock.batches, supply.needs, day) == lacks_alone(supply)[day..]
+// All that a supply's stock covers on a day had arrived, hadn't expired and hadn't been used.
+pub spec fn is_in_stock(supplies: [Supply], outcomes: [Outcome], at: Int, day: Int) -> Bool {
+  0 <= used(supplies, outcomes, at, day) <= on_hand(stock_on(supplies, outcomes, at, day), day)
+}
+
+// A supply is only left short when none of its substitutes could spare one more unit.
+pub spec fn is_short_as_a_last_resort(
+  supplies: [Supply],
+  outcomes: [Outcome],
+  at: Int,
+  day: Int,
+) -> Bool {
+  supply = supplies.get(at) else return true
+  outcome = outcomes.get(at) else return true
+  (outcome.short.get(day) else 0) == 0 or every lender, other in supplies {
+    if supply.substitutes.has(lender) {
+      not can_spare(stock_on(supplies, outcomes, lender, day + 1), other.needs, day, 1)
+    }
+  }
+}
+
+// Returns an outcome for each supply. When two want the same substitute, the earlier need gets it,
+// and on the same day the supply that's listed first.
+pub fn play(supplies: [Supply], days: Size) -> List<Outcome> {
+  require supplies.all(supply => supply.needs.size == days)
+  claim result.size == supplies.size
+  claim every at, outcome in result { is_accounted_for(supplies[at], outcome, days) }
+  claim every at in 0..supplies.size {
+    every day in 0..days {
+      is_in_stock(supplies, result, at, day)
+        and is_short_as_a_last_resort(supplies, result, at, day)
+    }
+  }
+
+  // The harm to rule out is false comfort. However stock is drawn, no run of days can use more of a
+  // supply than there is with dates that reach into those days.
+  claim every at, supply in supplies {
+    every first in 0..days {
+      every last in first..days {
+        range_list(first, last + 1).sum(day => used(supplies, result, at, day))
+          <= usable_between(stock_of(supply), first, last)
+      }
+    }
+  } by {
+    run_is_paid_for(supplies, result, at, first, last, last + 1)
+  }
+
+  var shelves = supplies.map(supply => supply.shelf())
+  var outcomes = List.filled(supplies.size, Outcome {})
+  for day in 0..days {
+    invariant are_in_step(supplies, shelves, outcomes, day)
+    invariant is_replayed(supplies, shelves, outcomes, day)
+
+    // Every supply meets its own need before any borrows.
+    spec morning = State { shelves, outcomes }
+    meet_own_needs(supplies, day, edit shelves, edit outcomes)
+    spec noon = State { shelves, outcomes }
+    proof sharing_starts(supplies, morning, noon, day)
+    share_spare_stock(supplies, day, edit shelves, edit outcomes)
+    proof day_ends(supplies, morning, noon, State { shelves, outcomes }, day)
+  }
+
+  outcomes
 }
 
 fn Supply.shelf(self) -> Shelf {
@@ -101,11 +150,57 @@ fn Supply.shelf(self) -> Shelf {
   Shelf(@lots + @incoming.filter_map(part => part.batch()))
 }
 
+fn meet_own_needs(
+  supplies: [Supply],
+  day: Size,
+  edit shelves: List<Shelf>,
+  edit outcomes: List<Outcome>,
+) {
+  proved require are_in_step(supplies, shelves, outcomes, day)
+  claim are_in_step(supplies, shelves, outcomes, day + 1)
+  claim have_met_needs(
+    supplies,
+    State { shelves: old shelves, outcomes: old outcomes },
+    State { shelves, outcomes },
+    day,
+  )
+
+  for at, supply in supplies { supply.meet_need(day, edit shelves[at], edit outcomes[at]) }
+}
+
 fn Supply.meet_need(self, day: Size, edit stock: Shelf, edit outcome: Outcome) {
   proved require is_accounted_for(self, outcome, day) and is_on_course(self, stock, day)
-  claim is_accounted_for(self, outcome, day + 1) and is_on_course(self, stock, day + 1)
+  claim has_met_need(self, old stock, old outcome, stock, outcome, day)
 
   outcome.short.push(@needs[day] - stock.draw(day, @needs[day]))
+}
+
+fn share_spare_stock(
+  supplies: [Supply],
+  day: Size,
+  edit shelves: List<Shelf>,
+  edit outcomes: List<Outcome>,
+) {
+  spec noon = State { shelves: old shelves, outcomes: old outcomes }
+  proved require are_in_step(supplies, shelves, outcomes, day + 1)
+  proved require is_shared(
+    supplies,
+    State { shelves, outcomes },
+    State { shelves, outcomes },
+    day,
+    0,
+  )
+  claim are_in_step(supplies, shelves, outcomes, day + 1)
+  claim is_shared(supplies, noon, State { shelves, outcomes }, day, supplies.size)
+
+  for at, supply in supplies {
+    invariant are_in_step(supplies, shelves, outcomes, day + 1)
+    invariant is_shared(supplies, noon, State { shelves, outcomes }, day, at)
+
+    spec before = State { shelves, outcomes }
+    supply.borrow(day, supplies, edit shelves, edit outcomes[at])
+    proof sharing_goes_on(supplies, noon, before, State { shelves, outcomes }, day, at)
+  }
 }
 
 fn Supply.borrow(
@@ -115,18 +210,24 @@ fn Supply.borrow(
   edit shelves: List<Shelf>,
   edit outcome: Outcome,
 ) {
-  proved require shelves.size == supplies.size and is_accounted_for(self, outcome, day + 1)
-  proved require every at, supply in supplies { is_on_course(supply, shelves[at], day + 1) }
-  claim shelves.size == supplies.size and is_accounted_for(self, outcome, day + 1)
-  claim every at, supply in supplies { is_on_course(supply, shelves[at], day + 1) }
+  proved require is_accounted_for(self, outcome, day + 1)
+    and are_on_course(supplies, shelves, day + 1)
+  claim is_accounted_for(self, outcome, day + 1) and are_on_course(supplies, shelves, day + 1)
+  claim has_same_past(old outcome, outcome, day)
+  claim have_lent(supplies, old shelves, old outcome, shelves, outcome, day)
+  claim has_asked_all(self, outcome, supplies, shelves, day)
 
-  for lender in @substitutes {
-    invariant shelves.size == supplies.size and is_accounted_for(self, outcome, day + 1)
-    invariant every at, supply in supplies { is_on_course(supply, shelves[at], day + 1) }
+  for asked, lender in @substitutes {
+    invariant have_lent(supplies, old shelves, old outcome, shelves, outcome, day)
+    invariant outcome.short[day] == 0 or every other in @substitutes[..asked] {
+      other < supplies.size and not can_spare(shelves[other].batches, supplies[other].needs, day, 1)
+    }
 
     if outcome.short[day] == 0 { break }
-    lent = shelves[lender].lend(day, outcome.short[day], supplies[lender].needs)
-    outcome.short[day] -= lent
-    if lent > 0 { outcome.loans.push(Loan { day, lender, units: lent }) }
+    spec so_far = lent_to(outcome, lender, day) - lent_to(old outcome, lender, day)
+    count = shelves[lender].lend(day, outcome.short[day], supplies[lender].needs)
+    proof shelf.draws_add_up((old shelves)[lender].batches, day, so_far, count)
+    outcome.short[day] -= count
+    if count > 0 { outcome.loans.push(Loan { day, lender, units: count }) }
   }
 }

@@ -53,6 +53,11 @@ pub spec fn after_draw(batches: [Batch], day: Int, wanted: Int) -> [Batch] {
   after_draw(earlier, day, wanted) + [Batch { ..last, left: last.left - taken }]
 }
 
+// `count` units were there on `day`, and drawing them left `after`.
+pub spec fn is_draw(before: [Batch], day: Int, count: Int, after: [Batch]) -> Bool {
+  0 <= count <= on_hand(before, day) and after == after_draw(before, day, count)
+}
+
 // What would go unmet on each day from `day` on, if the batches served `needs` and nothing else.
 pub spec fn shortfalls(batches: [Batch], needs: [Units], day: Int) -> [Int] {
   decreases needs.size - day
@@ -76,6 +81,7 @@ pub fn Shelf.draw(edit self, day: Day, wanted: Units) -> Units {
   // Demand is met as far as the stock that has arrived and hasn't expired allows, and no further.
   claim result == min(wanted, on_hand(before, day))
   claim @batches == after_draw(before, day, wanted)
+  claim is_draw(before, day, result, @batches) by { draw_is_capped(before, day, wanted) }
 
   // What's drawn leaves the shelf, so it can't be used again.
   claim @batches.sum(batch => batch.left) == before.sum(batch => batch.left) - result
@@ -101,7 +107,6 @@ pub fn Shelf.draw(edit self, day: Day, wanted: Units) -> Units {
   var missing = wanted
   for i in 0..@batches.size {
     invariant missing == max(wanted - on_hand(before[..i], day), 0)
-    invariant @batches == after_draw(before[..i], day, wanted) + before[i..]
     invariant if missing > 0 {
       every j in 0..i { usable(@batches[j], day) == 0 }
     }
@@ -139,18 +144,22 @@ pub fn Shelf.lend(edit self, today: Size, wanted: Units, own_needs: [Units]) -> 
   claim result <= wanted
   claim result <= on_hand(before, today)
   claim @batches.sum(batch => batch.left) == before.sum(batch => batch.left) - result
-  claim @batches == after_draw(before, today, result)
+  claim is_draw(before, today, result, @batches)
 
   // The lender is no shorter on any later day.
   claim can_spare(before, own_needs, today, result)
 
   // No larger loan would do that.
   claim every more in result + 1..wanted + 1 { not can_spare(before, own_needs, today, more) }
+  claim result == wanted or not can_spare(@batches, own_needs, today, 1) by {
+    draws_add_up(before, today, result, 1)
+  }
+
+  claim @batches == before or can_spare(before, own_needs, today, 1)
 
   // Lend all that's wanted on trial. Each unit that the owner then lacks is one unit too many.
   var trial = copy self
   tried = trial.draw(today, wanted)
-  proof draw_is_capped(before, today, wanted)
   proof draw_nothing(before, today)
   if tried == 0 { return 0 }
   too_many: Units = trial.unmet_after(today, own_needs) - @unmet_after(today, own_needs)

@@ -4,7 +4,9 @@
 // last until each later date. A draw only caps those numbers, since it takes what expires first.
 part of shelf
 
-proof fn draw_nothing(batches: [Batch], day: Int) { claim after_draw(batches, day, 0) == batches }
+pub proof fn draw_nothing(batches: [Batch], day: Int) {
+  claim after_draw(batches, day, 0) == batches
+}
 
 proof fn draw_is_capped(batches: [Batch], day: Int, wanted: Int) {
   claim after_draw(batches, day, min(wanted, on_hand(batches, day)))
@@ -18,6 +20,37 @@ proof fn draw_is_capped(batches: [Batch], day: Int, wanted: Int) {
 proof fn draws_of_everything(batches: [Batch], day: Int, a: Int, b: Int) {
   require a >= on_hand(batches, day), b >= on_hand(batches, day)
   claim after_draw(batches, day, a) == after_draw(batches, day, b)
+}
+
+pub proof fn draws_add_up(batches: [Batch], day: Int, first: Int, second: Int) {
+  require 0 <= first <= on_hand(batches, day), 0 <= second
+  claim on_hand(after_draw(batches, day, first), day) == on_hand(batches, day) - first
+  claim after_draw(after_draw(batches, day, first), day, second)
+    == after_draw(batches, day, first + second)
+
+  any_draws_add_up(batches, day, first, second)
+}
+
+proof fn any_draws_add_up(batches: [Batch], day: Int, first: Int, second: Int) {
+  require 0 <= first, 0 <= second
+  claim on_hand(after_draw(batches, day, first), day) == max(on_hand(batches, day) - first, 0)
+  claim after_draw(after_draw(batches, day, first), day, second)
+    == after_draw(batches, day, first + second)
+
+  if batches.size > 0 {
+    any_draws_add_up(batches[..batches.size - 1], day, first, second)
+  }
+}
+
+pub proof fn draw_lowers_run(batches: [Batch], day: Int, wanted: Int, first: Int, last: Int) {
+  require wanted >= 0
+  claim usable_between(after_draw(batches, day, wanted), first, last)
+    <= usable_between(batches, first, last)
+      - if first <= day <= last { min(wanted, on_hand(batches, day)) } else { 0 }
+
+  if batches.size > 0 {
+    draw_lowers_run(batches[..batches.size - 1], day, wanted, first, last)
+  }
 }
 
 // The two have the same batches, and only differ in what's left of those that came by `day`.
@@ -51,8 +84,6 @@ proof fn draw_caps_what_lasts(batches: [Batch], day: Int, wanted: Int, until: In
   if batches.last() is some(last) {
     earlier = batches[..batches.size - 1]
     draw_caps_what_lasts(earlier, day, wanted, until)
-    prove usable_between(earlier, until, day) <= on_hand(earlier, day)
-    prove if last.expires < until { usable_between(earlier, until, day) == 0 }
   }
 }
 
@@ -72,8 +103,6 @@ proof fn next_morning(batches: [Batch], like: [Batch], day: Int, wanted: Int, en
     draw_caps_what_lasts(batches, day, wanted, until)
     same_arrivals(like, after, day, until)
   }
-
-  draw_keeps_dates(batches, day, wanted)
 }
 
 // A shelf with less on it is never better off, so if it lacks no more in all, it does on no day.
@@ -147,9 +176,6 @@ proof fn spare_units(batches: [Batch], needs: [Units], today: Int, count: Int, t
   (lent, trial) = (after_draw(batches, today, count), after_draw(batches, today, tried))
   next_morning(batches, batches, today, count, needs.size)
   next_morning(batches, batches, today, tried, needs.size)
-  prove every until in today + 1..needs.size {
-    usable_between(batches, until, today) <= on_hand(batches, today)
-  }
 
   lacks_as_the_worse(lent, batches, trial, 0, tried - count, needs, today + 1)
   less_is_no_better(lent, batches, needs, today + 1)
