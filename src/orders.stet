@@ -45,6 +45,50 @@ spec fn is_as_promised(part: Incoming, promises: [Promise]) -> Bool {
   }
 }
 
+pub spec fn due_by(parts: [Incoming], last: Int) -> Int {
+  parts.sum(part => if part.status is :due(day) and day <= last { part.units } else { 0 })
+}
+
+spec fn overdue(parts: [Incoming]) -> Int {
+  parts.sum(part => if part.status is :overdue(_) { part.units } else { 0 })
+}
+
+spec fn not_booked_in(parts: [Incoming]) -> Int {
+  parts.sum(part => if part.status is :not_booked_in { part.units } else { 0 })
+}
+
+spec fn promised_by(promises: [Promise], last: Int) -> Int {
+  promises.sum(promise => if promise.date is some(day) and day <= last { promise.units } else { 0 })
+}
+
+// The promised units that won't come, as they came already or are more than was ordered.
+spec fn stale(line: OrderLine, received: Int) -> Int {
+  max(received - line.delivered, 0)
+    + max(line.delivered + line.promises.sum(promise => promise.units) - line.ordered, 0)
+}
+
+spec fn still_promised_by(line: OrderLine, received: Int, last: Int) -> Int {
+  max(promised_by(line.promises, last) - stale(line, received), 0)
+}
+
+spec fn due_with(parts: [Incoming], day: Int, expires: Int) -> Int {
+  parts.sum(part => if part.status is :due(due) and due == day and part.expires == expires {
+    part.units
+  } else {
+    0
+  })
+}
+
+spec fn promised_with(promises: [Promise], day: Int, expires: Int) -> Int {
+  promises.sum(
+    promise => if promise.date is some(date) and date == day and promise.expires == expires {
+      promise.units
+    } else {
+      0
+    }
+  )
+}
+
 pub fn OrderLine.outstanding(self, received: Units) -> List<Incoming> {
   // What has been received and what's still to come add up to the order.
   claim result.sum(part => part.units) == max(max(@ordered, @delivered) - received, 0)
@@ -55,6 +99,24 @@ pub fn OrderLine.outstanding(self, received: Units) -> List<Incoming> {
 
   // Units are only due on a day that the supplier promised, and that hasn't passed.
   claim every part in result { is_as_promised(part, @promises) }
+
+  // Exactly this much is overdue, and this much due by each day.
+  claim overdue(result) == still_promised_by(self, received, -1)
+  claim every day: Size {
+    due_by(result, day) == still_promised_by(self, received, day) - overdue(result)
+  }
+
+  claim not_booked_in(result) == max(@delivered - received, 0)
+
+  // No delivery grows or outlasts its promise, and one with nothing against it comes in full.
+  claim every day: Size {
+    every expires: Day {
+      promised = promised_with(@promises, day, expires)
+      promised - stale(self, received) <= due_with(result, day, expires) <= promised
+    }
+  }
+
+  claim every part in result { part.order == @order and part.line == @line }
 
   // Nothing says which promise a receipt fulfilled, or which one is stale when they add up to more
   // than the order. Taking both from the earliest never makes stock seem to come sooner.
@@ -76,8 +138,26 @@ pub fn OrderLine.outstanding(self, received: Units) -> List<Incoming> {
     invariant parts.sum(part => part.units)
       == max(@delivered - received, 0) + all_to_place - unplaced
     invariant parts.sum(part => units_due(part)) <= all_to_place - unplaced
+    invariant to_drop == max(all_to_drop - promised_by(by_date[..at], Int.max_value()), 0)
+    invariant overdue(parts) == max(promised_by(by_date[..at], -1) - all_to_drop, 0)
+    invariant every last: Size {
+      overdue(parts) + due_by(parts, last) == max(promised_by(by_date[..at], last) - all_to_drop, 0)
+    }
+
+    invariant every last: Size {
+      every expires: Day {
+        promised = promised_with(by_date[..at], last, expires)
+        promised - (all_to_drop - to_drop) <= due_with(parts, last, expires) <= promised
+      }
+    }
 
     day = promise.date else continue
+    prove every last: Day {
+      if day <= last {
+        promised_by(by_date[..at], last) == promised_by(by_date[..at], Int.max_value())
+      }
+    }
+
     dropped = min(to_drop, promise.units)
     to_drop -= dropped
     kept = promise.units - dropped
@@ -87,6 +167,7 @@ pub fn OrderLine.outstanding(self, received: Units) -> List<Incoming> {
     }
   }
 
+  prove every last: Day { promised_by(by_date, last) == promised_by(@promises, last) }
   if unplaced > 0 { parts.push(@part(unplaced, :undated)) }
 
   parts
