@@ -71,7 +71,11 @@ spec fn still_promised_by(line: OrderLine, received: Int, last: Int) -> Int {
   max(promised_by(line.promises, last) - stale(line, received), 0)
 }
 
-spec fn due_with(parts: [Incoming], day: Int, expires: Int) -> Int {
+pub spec fn still_due_by(line: OrderLine, received: Int, last: Int) -> Int {
+  still_promised_by(line, received, last) - still_promised_by(line, received, -1)
+}
+
+pub spec fn due_with(parts: [Incoming], day: Int, expires: Int) -> Int {
   parts.sum(part => if part.status is :due(due) and due == day and part.expires == expires {
     part.units
   } else {
@@ -79,7 +83,7 @@ spec fn due_with(parts: [Incoming], day: Int, expires: Int) -> Int {
   })
 }
 
-spec fn promised_with(promises: [Promise], day: Int, expires: Int) -> Int {
+pub spec fn promised_with(promises: [Promise], day: Int, expires: Int) -> Int {
   promises.sum(
     promise => if promise.date is some(date) and date == day and promise.expires == expires {
       promise.units
@@ -102,9 +106,7 @@ pub fn OrderLine.outstanding(self, received: Units) -> List<Incoming> {
 
   // Exactly this much is overdue, and this much due by each day.
   claim overdue(result) == still_promised_by(self, received, -1)
-  claim every day: Size {
-    due_by(result, day) == still_promised_by(self, received, day) - overdue(result)
-  }
+  claim every day: Size { due_by(result, day) == still_due_by(self, received, day) }
 
   claim not_booked_in(result) == max(@delivered - received, 0)
 

@@ -12,14 +12,28 @@ pub fn with_retries(take api: web.Client) -> web.Client {
   web.Client { ..api, retry: web.Retry { max_attempts: 3 } }
 }
 
+pub spec fn has_no_repeats(ids: [Text]) -> Bool {
+  every i, id in ids {
+    every j, other in ids { i == j or id != other }
+  }
+}
+
 // Returns the whole list or fails, since a part of it would give a wrong forecast. A list that
 // shifts between pages can repeat a record, which would then be counted twice, so that fails too.
 pub fn read_all<T: Json + Owned>(api: web.Client, path: Url, id_of: fn(T) -> Text) -> List<T> {
+  claim if succeeds { has_no_repeats(result.map(id_of)) }
+
   var records = List<T>(), ids = Set<Text>(), cursors = Set<Text>()
   var address = copy path
   loop {
+    invariant has_no_repeats(records.map(id_of))
+      and every seen in records.map(id_of) { ids.has(seen) }
+
     Page { records: page, next } = api.get_json<Page<T>>(address)
     for record in take page {
+      invariant has_no_repeats(records.map(id_of))
+        and every seen in records.map(id_of) { ids.has(seen) }
+
       id = id_of(record)
       if ids.has(id) { fail error.other("{id} is listed twice") }
       ids.add(id)

@@ -4,7 +4,7 @@ import tasks
 import time { Date }
 import web
 import ./pages
-import ./units { PackSize, Unit, Units }
+import ./units { PackSize, Packs, Unit, Units }
 
 pub data Item is Json {
   code: Text,
@@ -19,6 +19,14 @@ pub data Use is Json { id: Text, item: Text, quantity: Units, unit: Unit, date: 
 pub data Receipt is Json { id: Text, order: Text, line: Int, quantity: Units, unit: Unit }
 pub data Records { items: List<Item>, lots: List<Lot>, usage: List<Use>, receipts: List<Receipt> }
 
+pub fn Item.packs(self) -> Packs { Packs { per_box: @per_box, per_case: @per_case } }
+
+pub spec fn has_unique_codes(items: [Item]) -> Bool {
+  every i, item in items {
+    every j, other in items { i == j or item.code != other.code }
+  }
+}
+
 pub fn configured() -> web.Client {
   pages.with_retries(web.from_env(url: "STOREROOM_URL", bearer: "STOREROOM_TOKEN"))
 }
@@ -29,6 +37,8 @@ pub fn read(api: web.Client, first: Date, last: Date, orders: [Text]) -> Records
   // lots and still seem to be incoming.
   claim before read_receipts(_, _) { read_lots returned _ }
   claim before read_lots(_) { read_receipts never called }
+
+  claim if succeeds { has_unique_codes(result.items) }
 
   items = pages.read_all<Item>(api, "/items", item => "item {item.code}")
   usage = pages.read_all<Use>(api, "/usage?from={first}&to={last}", used => "usage {used.id}")

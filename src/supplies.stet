@@ -2,11 +2,13 @@
 import time { Date }
 import ./demand { Usage, Weeks }
 import ./forecast { Supply }
-import ./orders { OrderLine, Promise }
+import ./orders { Incoming, OrderLine, Promise }
 import ./shelf { Batch, Day, no_expiry }
-import ./storeroom
-import ./supplier
-import ./units { CountError, Packs, Units }
+import ./storeroom { Item, Lot, Receipt, Records }
+import ./supplier { Line }
+import ./units { CountError, Packs, Unit, Units }
+
+part proofs/supplies
 
 pub data Period { today: Date, weeks_back: Weeks, weeks_ahead: Weeks }
 
@@ -22,9 +24,140 @@ fn Catalog.find(edit self, code: Str) -> Size? {
   @positions.get(code)
 }
 
-pub fn combine(records: storeroom.Records, lines: [supplier.Line], period: Period) -> Inventory {
+fn Catalog.find_all(edit self, codes: [Text]) -> List<Size> {
+  claim identical(@positions, old @positions)
+  claim every at in result {
+    any code in codes { @positions.get(code) == at }
+  }
+
+  var found = List<Size>()
+  for code in codes {
+    if @find(code) is some(at) { found.push(at) }
+  }
+
+  found
+}
+
+// ## What the records mean
+
+spec fn packs_of(item: Item) -> Packs { Packs { per_box: item.per_box, per_case: item.per_case } }
+
+// A record whose pack has no size, or that's over the limit, is refused before this matters.
+spec fn counted(packs: Packs, quantity: Units, unit: Unit) -> Units {
+  count = match unit {
+    :each => quantity
+    :box => quantity * (packs.per_box else 0)
+    :case => quantity * (packs.per_case else 0)
+  }
+
+  if count <= 1_000_000_000_000 { count } else { 0 }
+}
+
+spec fn last_good_day(expires: Date?, today: Date) -> Day {
+  if expires is some(date) { time.days_between(today, date) } else { no_expiry }
+}
+
+spec fn counted_line(line: Line, packs: Packs, today: Date) -> OrderLine {
+  OrderLine {
+    order: line.order,
+    line: line.line,
+    ordered: counted(packs, line.ordered, line.unit),
+    delivered: counted(packs, line.delivered, line.unit),
+    promises: line.deliveries.map(delivery => Promise {
+      units: counted(packs, delivery.quantity, line.unit),
+      date: delivery.promised.map(date => time.days_between(today, date)),
+      expires: last_good_day(delivery.expires, today),
+    }),
+  }
+}
+
+// All of a line's own receipts, and no others.
+spec fn receipts_for(line: Line, receipts: [Receipt]) -> [Receipt] {
+  receipts.filter(receipt => receipt.order == line.order and receipt.line == line.line)
+}
+
+spec fn sum_of(receipts: [Receipt], packs: Packs) -> Int {
+  receipts.sum(receipt => counted(packs, receipt.quantity, receipt.unit))
+}
+
+spec fn received_on(line: Line, receipts: [Receipt], packs: Packs) -> Int {
+  sum_of(receipts_for(line, receipts), packs)
+}
+
+spec fn are_lots_of(item: Item, batches: [Batch], lots: [Lot], today: Date) -> Bool {
+  batches == lots.filter(lot => lot.item == item.code).map(lot => Batch {
+    left: counted(packs_of(item), lot.quantity, lot.unit),
+    arrives: 0,
+    expires: last_good_day(lot.expires, today),
+  })
+}
+
+spec fn unreceived(line: Line, receipts: [Receipt], packs: Packs) -> Int {
+  sent = max(counted(packs, line.ordered, line.unit), counted(packs, line.delivered, line.unit))
+  max(sent - received_on(line, receipts, packs), 0)
+}
+
+spec fn due_on(line: Line, receipts: [Receipt], packs: Packs, today: Date, day: Int) -> Int {
+  orders.still_due_by(counted_line(line, packs, today), received_on(line, receipts, packs), day)
+}
+
+spec fn promised_on(line: Line, packs: Packs, today: Date, day: Int, expires: Int) -> Int {
+  orders.promised_with(counted_line(line, packs, today).promises, day, expires)
+}
+
+// The parts are what's left of the lines, once each has had its own receipts taken off.
+spec fn is_rest_of(
+  lines: [Line],
+  parts: [Incoming],
+  receipts: [Receipt],
+  packs: Packs,
+  today: Date,
+) -> Bool {
+  opaque
+
+  parts.sum(part => part.units) == lines.sum(line => unreceived(line, receipts, packs))
+    and (every day: Size {
+      orders.due_by(parts, day) == lines.sum(line => due_on(line, receipts, packs, today, day))
+    })
+    and every day: Size {
+      every expires: Day {
+        orders.due_with(parts, day, expires)
+          <= lines.sum(line => promised_on(line, packs, today, day, expires))
+      }
+    }
+}
+
+spec fn is_incoming_of(
+  item: Item,
+  parts: [Incoming],
+  lines: [Line],
+  receipts: [Receipt],
+  today: Date,
+) -> Bool {
+  is_rest_of(lines.filter(line => line.item == item.code), parts, receipts, packs_of(item), today)
+}
+
+// ## Joining them
+
+pub fn combine(records: Records, lines: [Line], period: Period) -> Inventory {
+  proved require storeroom.has_unique_codes(records.items)
+
+  // Each item becomes one supply, which has its own lots, orders and substitutes, and no others.
+  claim if succeeds { result.supplies.size == records.items.size }
+  claim if succeeds {
+    every item in records.items {
+      any supply in result.supplies {
+        supply.code == item.code
+          and are_lots_of(item, supply.lots, records.lots, period.today)
+          and is_incoming_of(item, supply.incoming, lines, records.receipts, period.today)
+          and every at in supply.substitutes {
+            at < result.supplies.size and item.substitutes.has(result.supplies[at].code)
+          }
+      }
+    }
+  }
+
   items = records.items.sorted_by(item => item.code[..])
-  packs = items.map(item => Packs { per_box: item.per_box, per_case: item.per_case })
   var catalog = Catalog { positions: Map() }
   for at, item in items { catalog.positions[item.code] = at }
 
@@ -33,44 +166,119 @@ pub fn combine(records: storeroom.Records, lines: [supplier.Line], period: Perio
     at = catalog.find(used.item) else continue
     usage[at].record(
       period.day_of(used.date),
-      packs[at].singles(used.quantity, used.unit),
+      items[at].packs().singles(used.quantity, used.unit),
     ) catch reason {
       fail BadRecord { label: "usage {used.id} of {used.item}", reason }
     }
   }
 
+  lots = lots_by_item(items, edit catalog, records.lots, period)
+  incoming = incoming_by_item(items, edit catalog, lines, records.receipts, period)
   var supplies = List<Supply>()
   for at, item in items {
-    needs = usage[at].project(period.weeks_ahead)
-    substitutes = item.substitutes.filter_map(code => catalog.find(code))
-    supplies.push(Supply { code: item.code, name: item.name, needs, substitutes })
-  }
-
-  for lot in records.lots {
-    at = catalog.find(lot.item) else continue
-    left = packs[at].singles(lot.quantity, lot.unit) catch reason {
-      fail BadRecord { label: "lot {lot.id} of {lot.item}", reason }
+    invariant is_index_of(items, catalog.positions) and supplies.size == at
+    invariant every done, supply in supplies {
+      supply.code == items[done].code
+        and supply.lots == lots[done]
+        and supply.incoming == incoming[done]
+        and every other in supply.substitutes {
+          other < items.size and items[done].substitutes.has(items[other].code)
+        }
     }
 
-    supplies[at].lots.push(Batch { left, expires: period.expiry_of(lot.expires) })
-  }
-
-  receipts_by_line = records.receipts.group_by(receipt => (copy receipt.order, receipt.line))
-  for line in lines {
-    at = catalog.find(line.item) else continue
-    receipts = receipts_by_line.get((copy line.order, line.line)) else []
-    incoming = in_singles(line, packs[at], period)
-        .outstanding(total_received(receipts, packs[at])) catch reason {
-      fail BadRecord { label: "{line.label()} for {line.item}", reason }
-    }
-
-    supplies[at].incoming.append(incoming)
+    supplies.push(Supply {
+      code: item.code,
+      name: item.name,
+      needs: usage[at].project(period.weeks_ahead),
+      lots: lots[at],
+      incoming: incoming[at],
+      substitutes: catalog.find_all(item.substitutes),
+    })
   }
 
   Inventory { supplies, unknown_codes: catalog.unknown_codes.keys().sorted() }
 }
 
-fn in_singles(line: supplier.Line, packs: Packs, period: Period) -> OrderLine {
+fn lots_by_item(
+  items: [Item],
+  edit catalog: Catalog,
+  lots: [Lot],
+  period: Period,
+) -> List<List<Batch>> {
+  proved require is_index_of(items, catalog.positions)
+  claim if succeeds {
+    result.size == items.size
+      and every at, item in items { are_lots_of(item, result[at], lots, period.today) }
+  }
+
+  var by_item = List.filled(items.size, List<Batch>())
+  for done, lot in lots {
+    invariant by_item.size == items.size
+      and every at, item in items { are_lots_of(item, by_item[at], lots[..done], period.today) }
+
+    at = catalog.find(lot.item) else continue
+    left = items[at].packs().singles(lot.quantity, lot.unit) catch reason {
+      fail BadRecord { label: "lot {lot.id} of {lot.item}", reason }
+    }
+
+    by_item[at].push(Batch { left, expires: period.expiry_of(lot.expires) })
+  }
+
+  by_item
+}
+
+fn incoming_by_item(
+  items: [Item],
+  edit catalog: Catalog,
+  lines: [Line],
+  receipts: [Receipt],
+  period: Period,
+) -> List<List<Incoming>> {
+  proved require is_index_of(items, catalog.positions)
+  claim if succeeds {
+    result.size == items.size and every at, item in items {
+      is_incoming_of(item, result[at], lines, receipts, period.today)
+    }
+  }
+
+  receipts_by_line = receipts.group_by(receipt => (copy receipt.order, receipt.line))
+  var by_item = List.filled(items.size, List<Incoming>())
+  for done, line in lines {
+    invariant by_item.size == items.size and every at, item in items {
+      is_incoming_of(item, by_item[at], lines[..done], receipts, period.today)
+    }
+
+    at = catalog.find(line.item) else continue
+    own_receipts = receipts_by_line.get((copy line.order, line.line)) else []
+    prove own_receipts == receipts_for(line, receipts)
+    incoming = still_to_come(line, own_receipts, items[at].packs(), period) catch reason {
+      fail BadRecord { label: "{line.label()} for {line.item}", reason }
+    }
+
+    spec own = lines[..done].filter(each => each.item == line.item)
+    proof rests_join(own, by_item[at], line, incoming, receipts, packs_of(items[at]), period.today)
+    by_item[at].append(incoming)
+  }
+
+  by_item
+}
+
+fn still_to_come(
+  line: Line,
+  own_receipts: [Receipt],
+  packs: Packs,
+  period: Period,
+) -> List<Incoming> {
+  claim if succeeds {
+    is_rest_of_line(line, result, sum_of(own_receipts, packs), packs, period.today)
+  }
+
+  in_singles(line, packs, period).outstanding(total_received(own_receipts, packs))
+}
+
+fn in_singles(line: Line, packs: Packs, period: Period) -> OrderLine {
+  claim if succeeds { result == counted_line(line, packs, period.today) }
+
   OrderLine {
     order: line.order,
     line: line.line,
@@ -84,7 +292,9 @@ fn in_singles(line: supplier.Line, packs: Packs, period: Period) -> OrderLine {
   }
 }
 
-fn total_received(receipts: [storeroom.Receipt], packs: Packs) -> Units {
+fn total_received(receipts: [Receipt], packs: Packs) -> Units {
+  claim if succeeds { result == sum_of(receipts, packs) }
+
   var total: Units = 0
   for receipt in receipts {
     total = units.add(total, packs.singles(receipt.quantity, receipt.unit))

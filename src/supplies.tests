@@ -1,5 +1,5 @@
-import ./storeroom { Item, Lot, Receipt, Records, Use }
-import ./supplier { Delivery, Line }
+import ./storeroom { Use }
+import ./supplier { Delivery }
 
 fn march(day: Int) -> Date { Date.of(2027, 3, day) else panic("that's a date") }
 
@@ -66,4 +66,20 @@ test "a record that can't be converted is named" {
     label: "order A line 1 for GLV",
     reason: :no_pack_size(:case),
   }
+}
+
+test "a lot or a receipt that can't be converted isn't taken for nothing" {
+  by_the_case = Records { ..only_gloves, items: [Item { code: "GLV", name: "", per_case: 1000 }] }
+  lot = Lot { id: "7", item: "GLV", quantity: 1, unit: :box }
+  expect combine(Records { ..by_the_case, lots: [lot] }, [], period) fails BadRecord {
+    label: "lot 7 of GLV",
+    reason: :no_pack_size(:box),
+  }
+
+  receipt = Receipt { id: "1", order: "A", line: 1, quantity: 1, unit: :box }
+  expect combine(
+    Records { ..by_the_case, receipts: [receipt] },
+    [three_cases("A", 1)],
+    period,
+  ) fails BadRecord { label: "order A line 1 for GLV", reason: :no_pack_size(:box) }
 }

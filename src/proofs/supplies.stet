@@ -1,0 +1,41 @@
+// What the steps of `combine` rely on.
+part of supplies
+
+spec fn is_rest_of_line(
+  line: Line,
+  parts: [Incoming],
+  received: Int,
+  packs: Packs,
+  today: Date,
+) -> Bool {
+  order_line = counted_line(line, packs, today)
+  parts.sum(part => part.units) == max(max(order_line.ordered, order_line.delivered) - received, 0)
+    and (every day: Size {
+      orders.due_by(parts, day) == orders.still_due_by(order_line, received, day)
+    })
+    and every day: Size {
+      every expires: Day {
+        orders.due_with(parts, day, expires)
+          <= orders.promised_with(order_line.promises, day, expires)
+      }
+    }
+}
+
+proof fn rests_join(
+  lines: [Line],
+  parts: [Incoming],
+  line: Line,
+  more: [Incoming],
+  receipts: [Receipt],
+  packs: Packs,
+  today: Date,
+) {
+  require is_rest_of(lines, parts, receipts, packs, today),
+    is_rest_of_line(line, more, received_on(line, receipts, packs), packs, today)
+  claim is_rest_of(lines + [line], parts + more, receipts, packs, today)
+}
+
+spec fn is_index_of(items: [Item], positions: Map<Text, Size>) -> Bool {
+  (every at, item in items { positions.get(item.code) == at })
+    and every code, at in positions { at < items.size and items[at].code == code }
+}
