@@ -4,6 +4,7 @@
 import cli
 import io
 import system
+import time
 import zone
 import ./demand { Weeks }
 import ./report { Report }
@@ -22,6 +23,35 @@ data Options is cli.Cli {
 type Failure = bad_setting(Text) | bad_data(Text) | write_failed(Text)
 
 fn forecast_report(options: Options) -> Report {
+  // Receipts are asked for on every order that has an open line.
+  claim before storeroom.read(_, _, _, asked) {
+    any supplier.open_lines(_) returned open {
+      every line in open { asked.has(line.order) }
+    }
+  }
+
+  // Usage is asked for on every day of the history.
+  claim before supplies.combine(_, _, span) {
+    span.weeks_back == options.history
+      and span.weeks_ahead == options.weeks
+      and any storeroom.read(_, from, to, _) returned _ {
+        time.days_between(from, span.today) == 7 * options.history
+          and time.days_between(to, span.today) == 1
+      }
+  }
+
+  // The report is made of just what the two servers sent, and never after either has failed.
+  claim before supplies.combine(held, open, _) {
+    (last storeroom.read returned sent and sent == held)
+      and (last supplier.open_lines returned listed and listed == open)
+  }
+
+  claim before report.make(made_of, _) {
+    last supplies.combine returned combined and combined == made_of
+  }
+
+  claim if succeeds { last report.make returned made and made == result }
+
   (storeroom_api, supplier_api) = (storeroom.configured(), supplier.configured()) catch e {
     fail Failure.bad_setting("{e}")
   }
@@ -55,6 +85,14 @@ fn explain(bad: BadRecord) -> Text {
 }
 
 fn run(options: Options) -> u8 {
+  claim before io.write_stdout(printed) {
+    last forecast_report returned made and printed == made.text.bytes
+  }
+
+  claim if succeeds {
+    last forecast_report returned made and result == if made.has_shortage { 1 } else { 0 }
+  }
+
   findings = forecast_report(options)
   io.write_stdout(findings.text) catch e { fail Failure.write_failed("output was lost: {e}") }
   if findings.has_shortage { 1 } else { 0 }

@@ -1,7 +1,6 @@
 // These tests run the real main against fakes of both servers. Each begins on Monday 2027-03-01 at
 // 09:00 UTC.
 import json
-import time
 import server/scenarios {
   Behavior, CommandResult, FakeResponse, PeerRequest, Peers, peer_address, run_command, set_peer,
   set_peer_behavior, start_command,
@@ -14,7 +13,7 @@ with scenarios
 //
 // By default the storeroom has 250 good gloves, and uses 200 each Monday and Thursday. The supplier
 // promises 200 for next Tuesday, but they come early, and are booked in after
-// `calls_until_delivery` calls.
+// `calls_until_delivery` calls. One call can be refused in the same way.
 shared type Servers {
   items: List<Text> = [gloves],
   usage: List<Text> = last_week,
@@ -23,6 +22,7 @@ shared type Servers {
   open_lines: List<Text> = [order_line],
   page_size: Int = 99,
   calls_until_delivery: Int = -1,
+  calls_until_refusal: Int = -1,
 }
 
 Servers is Peers {
@@ -37,6 +37,8 @@ Servers is Peers {
     }
 
     @calls_until_delivery -= 1
+    @calls_until_refusal -= 1
+    if @calls_until_refusal == -1 { return FakeResponse { status: 403 } }
     records = @list(request) else return FakeResponse { status: 404 }
     start = request.query.get("after")?.to_int() else 0
     end = min(start + @page_size, records.size)
@@ -144,16 +146,17 @@ test "whenever a delivery is booked in, it isn't counted twice"
 }
 
 // Each of these orders promises 200 gloves for tomorrow, which have already come and been used.
-fn early_deliveries(count: Int) -> Servers {
+fn early_deliveries(count: Int, page_size: Int, calls_until_refusal: Int = -1) -> Servers {
   orders = List.filled_by(count, n => "PO-{n}")
   Servers {
     open_lines: orders.map(order => order_line.replace("PO-7", order).replace("03-09", "03-02")),
     receipts: orders.map(order => receipt.replace("PO-7", order).replace("r1", "r-{order}")),
-    page_size: 7,
+    page_size,
+    calls_until_refusal,
   }
 }
 
-test "what was received on any order isn't counted again" with Peers = early_deliveries(20) {
+test "what was received on any order isn't counted again" with Peers = early_deliveries(20, 7) {
   with_servers(() => {
     // Several orders' receipts are read at once, and may come back in any order.
     result = simulate(only: [], () => run_command(two_weeks))
@@ -217,6 +220,38 @@ test "a list that's refused or unreadable is an error" {
     expect result.exit_code == 3 and result.stdout == ""
     expect result.stderr.contains("can't read the {server}'s")
   })
+}
+
+test "one refused call is an error, whichever page or order it's for" {
+  // At a record to a page, there are 3 calls for lines, 1 for items, 2 for usage, 2 for lots and 3
+  // for receipts.
+  calls_until_refusal = each(0..=11)
+  with Peers = early_deliveries(3, 1, calls_until_refusal) {
+    with_servers(() => {
+      result = run_command(two_weeks)
+      if calls_until_refusal < 11 {
+        expect result.exit_code == 3 and result.stdout == ""
+      } else {
+        expect result.exit_code == 1
+      }
+    })
+  }
+}
+
+test "an impossible lot is an error" {
+  (right, wrong, reason) = each(
+    ("2,", "-2,", "quantity"),
+    ("box", "pallet", "unit"),
+    ("}", `,"expires":"2027-02-30"}`, "expires"),
+    ("2,", "10000000001,", "l3 of GLV: that makes more than a trillion"),
+    ("l3", "l1", `"lot l1" is listed twice`),
+  )
+  with Peers = Servers { lots: [first_lots[0], delivered_lot.replace(right, wrong)] } {
+    with_servers(() => {
+      result = run_command("")
+      expect result.exit_code == 3 and result.stdout == "" and result.stderr.contains(reason)
+    })
+  }
 }
 
 test "a pack of unknown size is an error that names the record" {

@@ -22,6 +22,10 @@ pub spec fn has_no_repeats(ids: [Text]) -> Bool {
 // shifts between pages can repeat a record, which would then be counted twice, so that fails too.
 pub fn read_all<T: Json + Owned>(api: web.Client, path: Url, id_of: fn(T) -> Text) -> List<T> {
   claim if succeeds { has_no_repeats(result.map(id_of)) }
+  claim if succeeds { web.Client.get_json never failed }
+  claim if succeeds {
+    any web.Client.get_json<Page<T>>(_, _) returned final { final.next is none }
+  }
 
   var records = List<T>(), ids = Set<Text>(), cursors = Set<Text>()
   var address = copy path

@@ -9,6 +9,13 @@ import ./supplies { Inventory, Period }
 pub data Report { text: Text, has_shortage: Bool }
 
 pub fn make(inventory: Inventory, period: Period) -> Report {
+  // It's an all-clear just when the forecast has no short day.
+  claim if forecast.play(inventory.supplies, 7 * period.weeks_ahead) returns played {
+    result.has_shortage == any outcome in played {
+      any missing in outcome.short { missing > 0 }
+    }
+  }
+
   days = 7 * period.weeks_ahead
   outcomes = forecast.play(inventory.supplies, days)
   short_count = outcomes.count(outcome => outcome.short.any(missing => missing > 0))

@@ -39,6 +39,7 @@ pub fn read(api: web.Client, first: Date, last: Date, orders: [Text]) -> Records
   claim before read_lots(_) { read_receipts never called }
 
   claim if succeeds { has_unique_codes(result.items) }
+  claim if succeeds { pages.read_all never failed }
 
   items = pages.read_all<Item>(api, "/items", item => "item {item.code}")
   usage = pages.read_all<Use>(api, "/usage?from={first}&to={last}", used => "usage {used.id}")

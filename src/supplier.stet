@@ -27,5 +27,7 @@ pub fn configured() -> web.Client {
 }
 
 pub fn open_lines(api: web.Client) -> List<Line> {
+  claim if succeeds { pages.read_all never failed }
+
   pages.read_all<Line>(api, "/order-lines?status=open", line => line.label())
 }
