@@ -23,12 +23,19 @@ shared type Servers {
   page_size: Int = 99,
   calls_until_delivery: Int = -1,
   calls_until_refusal: Int = -1,
+  busy_server: Text = "",  // which answers its first `busy_calls` calls with a 503
+  busy_calls: Int = 0,
 }
 
 Servers is Peers {
   fn respond(edit self, request: PeerRequest) -> FakeResponse {
     if request.header("authorization") != "Bearer {request.peer}-token" {
       return FakeResponse { status: 401 }
+    }
+
+    if request.peer == @busy_server and @busy_calls > 0 {
+      @busy_calls -= 1
+      return FakeResponse { status: 503 }
     }
 
     if @calls_until_delivery == 0 {
@@ -179,6 +186,13 @@ test "usage counts from the first day of the history through yesterday" {
   }
 }
 
+test "the history is four weeks by default" {
+  (days_ago, exit_code) = each((28, 1), (29, 0))
+  with Peers = used_once(days_ago) {
+    with_servers(() => { expect run_command("").exit_code == exit_code })
+  }
+}
+
 test "today is the date where the storekeeper is" {
   with_servers("HST10", () => {
     expect run_command("").stdout.starts_with("From 2027-02-28 through 2027-04-10")
@@ -251,6 +265,28 @@ test "an impossible lot is an error" {
       result = run_command("")
       expect result.exit_code == 3 and result.stdout == "" and result.stderr.contains(reason)
     })
+  }
+}
+
+test "a record that's listed again is an error, even if it has changed" {
+  with Peers = match each(0..4) {
+    0 => Servers { items: [gloves, gloves.replace("Gloves", "Mitts")] }
+    1 => Servers { usage: [last_week[0], last_week[1].replace("u2", "u1")] }
+    2 => Servers { receipts: [receipt, receipt.replace("2,", "1,")] }
+    else => Servers { open_lines: [order_line, order_line.replace(`"ordered":1`, `"ordered":2`)] }
+  } {
+    with_servers(() => {
+      result = run_command("")
+      expect result.exit_code == 3 and result.stderr.ends_with("is listed twice\n")
+    })
+  }
+}
+
+test "a call is tried three times" {
+  server = each("supplier", "storeroom")
+  (failures, exit_code) = each((2, 1), (3, 3))
+  with Peers = Servers { busy_server: server, busy_calls: failures } {
+    with_servers(() => { expect run_command(two_weeks).exit_code == exit_code })
   }
 }
 

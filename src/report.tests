@@ -58,3 +58,19 @@ test "each kind of order to chase is explained" {
   expect advice(Incoming { order: "PO-1", line: 2, units: 1200, status }, period)
     == "PO-1 line 2: 1,200 {words}"
 }
+
+test "each lender has a row of its own" {
+  all: List<Supply> = [
+    ten_a_day("A", "Swabs", 120),
+    Supply { ..ten_a_day("B", "Gauze", 0), substitutes: [2, 0] },
+    ten_a_day("C", "Pads", 95),
+  ]
+  expect make(Inventory { supplies: all, unknown_codes: [] }, period).text == """
+    From 2027-03-01 through 2027-03-07, 0 of 3 supplies will run short.
+
+    Substitute from  Through     Supply   Items  Covered by
+    2027-03-01       2027-03-03  B Gauze     25  C Pads
+    2027-03-03       2027-03-07  B Gauze     45  A Swabs
+
+    """
+}

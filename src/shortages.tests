@@ -32,3 +32,8 @@ test "an order that's already counted, or would have expired, isn't chased" {
   expired = Incoming { ..part(50, :overdue(-1)), expires: 2 }
   expect shortage.worth_chasing([part(50, :due(3)), expired]) is none
 }
+
+test "an order is chased if it's a day late, or good for just the first day" {
+  helpful = each(part(50, :due(4)), Incoming { ..part(50, :undated), expires: 3 })
+  expect shortage.worth_chasing([helpful]) == helpful
+}

@@ -83,3 +83,14 @@ test "a lot or a receipt that can't be converted isn't taken for nothing" {
     period,
   ) fails BadRecord { label: "order A line 1 for GLV", reason: :no_pack_size(:box) }
 }
+
+test "substitutes keep their order of preference" {
+  items: List<Item> = [
+    Item { code: "D", name: "" },
+    Item { code: "A", name: "", substitutes: ["C", "X", "D", "B"] },
+    Item { code: "C", name: "" },
+    Item { code: "B", name: "" },
+  ]
+  all = combine(Records { ..only_gloves, items }, [], period).supplies
+  expect all[0].substitutes.map(at => copy all[at].code) == ["C", "D", "B"]
+}
