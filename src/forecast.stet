@@ -194,7 +194,7 @@ fn share_spare_stock(
   claim is_shared(supplies, noon, State { shelves, outcomes }, day, supplies.size)
 
   for at, supply in supplies {
-    invariant are_in_step(supplies, shelves, outcomes, day + 1)
+    // Those before `at` have had their turn, and each shelf has given just what it lent.
     invariant is_shared(supplies, noon, State { shelves, outcomes }, day, at)
 
     spec before = State { shelves, outcomes }

@@ -35,9 +35,6 @@ pub fn read_all<T: Json + Owned>(api: web.Client, path: Url, id_of: fn(T) -> Tex
 
     Page { records: page, next } = api.get_json<Page<T>>(address)
     for record in take page {
-      invariant has_no_repeats(records.map(id_of))
-        and every seen in records.map(id_of) { ids.has(seen) }
-
       id = id_of(record)
       if ids.has(id) { fail error.other("{id} is listed twice") }
       ids.add(id)

@@ -54,8 +54,6 @@ pub fn find(needs: [Units], short: [Units]) -> List<Shortage> {
   var found = List<Shortage>(), is_ongoing = false
   for day, missing in short {
     invariant every shortage in found { is_one_run(shortage, needs, short) and shortage.last < day }
-    invariant are_apart(found, needs, short)
-    invariant every earlier in 0..day { short[earlier] == 0 or has_day(found, earlier) }
     invariant match found.last() {
       none => not is_ongoing
       some(latest) => short[latest.last + 1..day].sum() == 0

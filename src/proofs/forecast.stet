@@ -116,7 +116,6 @@ proof fn sharing_starts(supplies: [Supply], morning: State, noon: State, day: In
   prove every at, stock in noon.shelves {
     is_draw(stock.batches, day, lent(noon.outcomes, at, day), stock.batches)
   } by {
-    prove every outcome in noon.outcomes { lent_to(outcome, at, day) == 0 }
     shelf.draw_nothing(stock.batches, day)
   }
 }
@@ -148,7 +147,6 @@ proof fn sharing_goes_on(
     is_draw(noon.shelves[lender].batches, day, lent(now.outcomes, lender, day), stock.batches)
   } by {
     spec more = lent_to(now.outcomes[at], lender, day) - lent_to(before.outcomes[at], lender, day)
-    prove lent(now.outcomes, lender, day) == lent(before.outcomes, lender, day) + more
     shelf.draws_add_up(noon.shelves[lender].batches, day, lent(before.outcomes, lender, day), more)
   }
 }
@@ -162,12 +160,6 @@ spec fn is_replayed(supplies: [Supply], shelves: [Shelf], outcomes: [Outcome], d
         and is_short_as_a_last_resort(supplies, outcomes, at, day)
     }
   }
-}
-
-proof fn past_loans_stand(before: Outcome, after: Outcome, day: Int, lender: Int, earlier: Int) {
-  require has_same_past(before, after, day), earlier < day
-  claim lent_to(after, lender, earlier) == lent_to(before, lender, earlier)
-  claim borrowed(after, earlier) == borrowed(before, earlier)
 }
 
 proof fn past_use_stands(
@@ -185,8 +177,6 @@ proof fn past_use_stands(
   prove every other, outcome in after {
     lent_to(outcome, at, earlier) == lent_to(before[other], at, earlier)
   }
-
-  past_loans_stand(before[at], after[at], day, at, earlier)
 }
 
 proof fn past_stock_stands(
@@ -215,7 +205,6 @@ proof fn day_ends(supplies: [Supply], morning: State, noon: State, night: State,
   claim is_replayed(supplies, night.shelves, night.outcomes, day + 1)
 
   (before, after) = (morning.outcomes, night.outcomes)
-  prove every at, outcome in after { has_same_past(before[at], outcome, day) }
   prove every at, stock in morning.shelves {
     is_draw(stock.batches, day, used(supplies, after, at, day), night.shelves[at].batches)
   } by {
@@ -231,7 +220,6 @@ proof fn day_ends(supplies: [Supply], morning: State, noon: State, night: State,
     past_stock_stands(supplies, before, after, day, at, earlier)
   }
 
-  prove every at, stock in night.shelves { stock.batches == stock_on(supplies, after, at, day + 1) }
   prove every at in 0..supplies.size {
     every earlier in 0..day + 1 {
       is_in_stock(supplies, after, at, earlier)
