@@ -5,6 +5,12 @@ SPEC.md is a brief, so these were decided here. The owner should confirm them.
 
 - **What do the two servers' APIs look like?** The spec gives none, so README.md defines them. Real
   servers will need src/storeroom.stet and src/supplier.stet adapted.
+- **Which delivery was a receipt for?** Nothing says, so one that the supplier hasn't recorded is taken
+  to be the earliest promise, even an overdue one. If a later delivery came early while the overdue one
+  is still missing, the later date is still counted on, which breaks rule 1 for that delivery, though
+  the line's total is right. The same goes for one that comes while an earlier one isn't booked in. A
+  delivery id on each receipt would settle it. Taking receipts off future promises first would instead
+  warn needlessly whenever the supplier is a day behind with its records.
 - **How far ahead do a substitute's "own needs" reach?** To the end of the forecast, and not just
   that day. So a longer forecast can lend less, and show an earlier shortage for the borrower.
 - **Does a delivery cover the day that it's promised for, and a lot the day that it expires?** Yes to

@@ -50,19 +50,42 @@ and the next page is asked for with `after=cursor`. The last page has no `next`.
   supplier's order and line number.
 
 ## What's proved, and what's tested
-Proved, for every input:
-- A conversion that succeeds multiplies by that supply's own pack size.
-- What's still to come on an order line is what was ordered (or sent, if that's more) less what was
-  received, and a receipt that the supplier hasn't recorded comes off its promises. Receipts are always
-  read after the lots. Matching them to their lines is only tested.
-- An order's units only become stock on a date that the supplier promised and that hasn't passed. That
-  every valid promise does become stock is only tested.
-- Each draw on a supply's stock takes all that it can, up to what's wanted, from what has arrived and
-  hasn't expired, earliest expiry first. What's drawn or lent leaves the shelf, so it can't be used again.
-- A supply's shortages add up to its missing units, and no short day comes before the first of them.
-- A loan leaves its lender no shorter on any later day, and no larger loan would.
+These are proved for every input on which the program carries on. That it accepts good records,
+refuses bad ones and doesn't panic is only tested.
 
-Only tested: the day-by-day play that makes those draws and loans (against a model that follows
-single items), the demand projection, dates, the choice of order, the report's text, and the calls to
-the servers, with simulated failures. test/run.py forecasts 2,000 supplies for a year, with half of
-them borrowing daily, which takes under ten seconds.
+**Reading the servers**
+- Receipts are wanted for every order with an open line, and are read after the lots. Usage is wanted
+  for the whole history, through yesterday.
+- A report is only made if every page that was asked for could be read, and each list came to its last
+  page. The report is made of the lists that were read.
+- Only tested: the addresses that are called, that every page's and every order's records are kept,
+  and that an error exits with 3. Nothing can check that a server's lists are true.
+
+**Stock and orders**
+- Each supply has just its own lots, with their expiry dates, counted by its own pack sizes.
+- Each order line has all of its own receipts taken off, and no others. What's still to come is what
+  was ordered (or sent, if that's more) less those.
+- What's due by each day is exactly what was promised from today to then, once unrecorded receipts and
+  any excess over the order have come off the earliest promises. No delivery is larger, or keeps
+  longer, than promised. Receipts are matched by total, so this doesn't show which delivery came (see
+  NOTES.md).
+
+**The forecast,** for the demand that it's given
+- All that's covered comes from a lot or a due delivery that has arrived and hasn't expired, earliest
+  expiry first, and no unit is used twice. An undated or overdue order covers nothing.
+- On each day, a supply is short by exactly what it would lack with no loans at all, less what it
+  borrows. So lending never costs it anything, up to the forecast's last day.
+- It only borrows from its approved substitutes, and is only left short when none of them can spare a
+  unit. Which one lends first, and who gets a scarce one, is only tested.
+- Only tested: turning past usage into demand, and finding today's date.
+
+**The report**
+- Every short day is in one shortage. A shortage begins and ends on a short day, its size is what
+  those days and the ones between lack, and it's only ended by a day that's met in full.
+- A printed report exits with 0 just when the forecast has no short day.
+- Only tested: the choice of order to chase, and putting all this into words and tables.
+
+The forecast is also tested against a model that follows single items. So is the whole command, with
+no substitutes, on fake servers that send only what's asked for. Other tests make those servers fail.
+test/run.py forecasts 2,000 supplies for a year, with half of them borrowing daily, which takes under
+ten seconds.

@@ -121,7 +121,8 @@ pub fn OrderLine.outstanding(self, received: Units) -> List<Incoming> {
   claim every part in result { part.order == @order and part.line == @line }
 
   // Nothing says which promise a receipt fulfilled, or which one is stale when they add up to more
-  // than the order. Taking both from the earliest never makes stock seem to come sooner.
+  // than the order. Both are taken from the earliest, which is the cautious guess unless that one
+  // is overdue (see NOTES.md).
   overpromised = max(@delivered + @promises.sum(promise => promise.units) - @ordered, 0)
   var to_drop = overpromised + max(received - @delivered, 0)
   var unplaced = max(@ordered - max(@delivered, received), 0)

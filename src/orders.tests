@@ -21,6 +21,10 @@ test "a receipt that the supplier hasn't recorded comes off the earliest promise
   expect to_come(line, 120) == ""
 }
 
+test "a receipt is taken to be for an overdue promise before a coming one" {
+  expect to_come(line_of(80, 0, [(40, 5), (40, -1)]), 40) == "40 due(5)"
+}
+
 test "an early delivery isn't promised again out of the line's undated rest" {
   expect to_come(line_of(100, 0, [(40, 2)]), 40) == "60 undated"
 }
