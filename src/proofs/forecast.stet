@@ -147,6 +147,9 @@ proof fn sharing_goes_on(
     is_draw(noon.shelves[lender].batches, day, lent(now.outcomes, lender, day), stock.batches)
   } by {
     spec more = lent_to(now.outcomes[at], lender, day) - lent_to(before.outcomes[at], lender, day)
+
+    // Only this supply's loans have changed.
+    prove lent(now.outcomes, lender, day) == lent(before.outcomes, lender, day) + more
     shelf.draws_add_up(noon.shelves[lender].batches, day, lent(before.outcomes, lender, day), more)
   }
 }
@@ -205,6 +208,11 @@ proof fn day_ends(supplies: [Supply], morning: State, noon: State, night: State,
   claim is_replayed(supplies, night.shelves, night.outcomes, day + 1)
 
   (before, after) = (morning.outcomes, night.outcomes)
+
+  // The day has changed nothing about the earlier ones.
+  prove every at, outcome in after { has_same_past(before[at], outcome, day) }
+
+  // A supply's own draw and its loans come to one draw.
   prove every at, stock in morning.shelves {
     is_draw(stock.batches, day, used(supplies, after, at, day), night.shelves[at].batches)
   } by {
@@ -220,6 +228,8 @@ proof fn day_ends(supplies: [Supply], morning: State, noon: State, night: State,
     past_stock_stands(supplies, before, after, day, at, earlier)
   }
 
+  // So the replay ends the day with what's really on the shelves.
+  prove every at, stock in night.shelves { stock.batches == stock_on(supplies, after, at, day + 1) }
   prove every at in 0..supplies.size {
     every earlier in 0..day + 1 {
       is_in_stock(supplies, after, at, earlier)
