@@ -93,8 +93,8 @@ pub spec fn is_short_as_a_last_resort(
 ) -> Bool {
   supply = supplies.get(at) else return true
   outcome = outcomes.get(at) else return true
-  (outcome.short.get(day) else 0) == 0 or every lender, other in supplies {
-    if supply.substitutes.has(lender) {
+  (outcome.short.get(day) else 0) == 0 or every lender in supply.substitutes {
+    if supplies.get(lender) is some(other) {
       not can_spare(stock_on(supplies, outcomes, lender, day + 1), other.needs, day, 1)
     }
   }

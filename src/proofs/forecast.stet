@@ -86,8 +86,8 @@ spec fn has_asked_all(
   day: Int,
 ) -> Bool {
   shelves.size == supplies.size
-    and ((outcome.short.get(day) else 0) == 0 or every lender, other in supplies {
-      if supply.substitutes.has(lender) {
+    and ((outcome.short.get(day) else 0) == 0 or every lender in supply.substitutes {
+      if supplies.get(lender) is some(other) {
         not can_spare(shelves[lender].batches, other.needs, day, 1)
       }
     })
