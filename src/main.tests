@@ -152,6 +152,26 @@ test "whenever a delivery is booked in, it isn't counted twice"
   with_servers(() => { expect run_command(two_weeks).stdout.contains(shortage) })
 }
 
+test "a delivery that overtook an earlier one isn't counted again" {
+  // The two cases for 03-09 have come. The other case is overdue, or will expire before it's used.
+  earlier = each(`"promised":"2027-02-26"`, `"promised":"2027-03-02","expires":"2027-03-03"`)
+  split = order_line
+    .replace(`"ordered":1`, `"ordered":3`)
+    .replace(`"quantity":1,`, `"quantity":1,EARLIER},{"quantity":2,`)
+    .replace("EARLIER", earlier)
+  with Peers = Servers {
+    open_lines: [split],
+    lots: [first_lots[0], delivered_lot.replace("box", "case")],
+    receipts: [receipt.replace("box", "case")],
+  } {
+    with_servers(() => {
+      result = run_command(two_weeks)
+      expect result.exit_code == 1
+      expect result.stdout.contains("2027-03-11  2027-03-11             10  GLV Gloves       150")
+    })
+  }
+}
+
 // Each of these orders promises 200 gloves for tomorrow, which have already come and been used.
 fn early_deliveries(count: Int, page_size: Int, calls_until_refusal: Int = -1) -> Servers {
   orders = List.filled_by(count, n => "PO-{n}")
