@@ -93,7 +93,38 @@ pub spec fn promised_with(promises: [Promise], day: Int, expires: Int) -> Int {
   )
 }
 
+// The units that are counted on to come by `last`, and to keep through `until`.
+pub spec fn due_and_good(parts: [Incoming], last: Int, until: Int) -> Int {
+  parts.sum(part => if part.status is :due(day) and day <= last and until <= part.expires {
+    part.units
+  } else {
+    0
+  })
+}
+
+spec fn promised_and_good(promises: [Promise], last: Int, until: Int) -> Int {
+  promises.sum(
+    promise => if promise.date is some(day) and 0 <= day <= last and until <= promise.expires {
+      promise.units
+    } else {
+      0
+    }
+  )
+}
+
+// How many of those are yet to come, even if every unrecorded receipt was for one of them.
+pub spec fn surely_unreceived(line: OrderLine, received: Int, last: Int, until: Int) -> Int {
+  max(promised_and_good(line.promises, last, until) - max(received - line.delivered, 0), 0)
+}
+
 pub fn OrderLine.outstanding(self, received: Units) -> List<Incoming> {
+  // The harm to rule out is counting on what has come already, whichever promises it was for.
+  claim every last: Size {
+    every until: Day {
+      due_and_good(result, last, until) <= surely_unreceived(self, received, last, until)
+    }
+  }
+
   // What has been received and what's still to come add up to the order.
   claim result.sum(part => part.units) == max(max(@ordered, @delivered) - received, 0)
 
