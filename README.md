@@ -65,10 +65,12 @@ refuses bad ones and doesn't panic is only tested.
 - Each supply has just its own lots, with their expiry dates, counted by its own pack sizes.
 - Each order line has all of its own receipts taken off, and no others. What's still to come is what
   was ordered (or sent, if that's more) less those.
-- What's due by each day is exactly what was promised from today to then, once unrecorded receipts and
-  any excess over the order have come off the earliest promises. No delivery is larger, or keeps
-  longer, than promised. Receipts are matched by total, so this doesn't show which delivery came (see
+- Whichever promises an unrecorded receipt was for, no more is counted on than is still to come, by any
+  day and for any expiry. This takes it that what the supplier calls delivered was booked in first (see
   NOTES.md).
+- What's due by each day is exactly what was promised from today to then, less unrecorded receipts and
+  any excess over the order that overdue promises don't explain. No delivery is larger, or keeps longer,
+  than promised. How much sooner one is taken to expire after an unrecorded receipt is only tested.
 
 **The forecast,** for the demand that it's given
 - All that's covered comes from a lot or a due delivery that has arrived and hasn't expired, earliest

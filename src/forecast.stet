@@ -25,7 +25,7 @@ pub data Outcome { short: List<Units> = [], loans: List<Loan> = [] }
 pub spec fn stock_of(supply: Supply) -> [Batch] {
   due = supply.incoming.filter_map(part => match part.status {
     :due(day) => some(Batch { left: part.units, arrives: day, expires: part.expires })
-    :not_booked_in | :overdue(_) | :undated => none
+    :not_booked_in | :overdue(_) | :maybe_received(_) | :undated => none
   })
 
   all = supply.lots + due

@@ -427,8 +427,9 @@ fn World.servers(self) -> Servers {
 
 data Single { first_day: Int, last_day: Int }
 
-// Lines up all that the supplier has sent or promised, keeps the last that the order has room for,
-// and strikes one off the front for each item that was received.
+// Lines up all that the supplier has promised, and keeps the last that the order has room for. Of
+// those that aren't overdue, it strikes one off the front for each unrecorded item that was
+// received. The rest keep no longer than those, since any of them may be the ones that came.
 fn SampleLine.singles(self) -> List<Single> {
   size = pack_size(@code, @pack)
   (ordered, delivered) = (size * @ordered, size * @delivered)
@@ -439,10 +440,11 @@ fn SampleLine.singles(self) -> List<Single> {
   }
 
   promised.sort_by(single => single.first_day)
-  sent = List.filled(delivered, Single { first_day: -1, last_day: 99 })
-  all = sent + promised.last_items(ordered - delivered)
+  coming = promised.last_items(ordered - delivered).filter(single => single.first_day >= 0)
   received = @receipts.sum(slot => slot.map(got => got.count * pack_size(@code, got.pack)) else 0)
-  all[min(received, all.size)..].filter(single => single.first_day >= 0)
+  struck = coming.first_items(max(received - delivered, 0))
+  limit = struck.map(single => single.last_day).min() else 99
+  coming[struck.size..].map(single => Single { ..single, last_day: min(single.last_day, limit) })
 }
 
 fn World.needs_through(self, code: Code, last_day: Int) -> Int {

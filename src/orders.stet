@@ -17,6 +17,7 @@ pub data OrderLine {
 pub type Status =
   | not_booked_in  // The supplier says that it was delivered, but the storeroom has no receipt.
   | overdue(Day)
+  | maybe_received(Day)  // It's promised, but a receipt could have been for it.
   | due(Day)
   | undated
 
@@ -27,7 +28,7 @@ pub data Incoming { order: Text, line: Int, units: Units, status: Status, expire
 pub fn Incoming.batch(self) -> Batch? {
   claim match @status {
     :due(day) => result == Batch { left: @units, arrives: day, expires: @expires }
-    :not_booked_in | :overdue(_) | :undated => result is none
+    :not_booked_in | :overdue(_) | :maybe_received(_) | :undated => result is none
   }
 
   :due(day) = @status else return none
@@ -41,7 +42,7 @@ spec fn units_due(part: Incoming) -> Int {
 spec fn is_as_promised(part: Incoming, promises: [Promise]) -> Bool {
   :due(day) = part.status else return true
   day >= 0 and any promise in promises {
-    promise.date == day and promise.expires == part.expires and part.units <= promise.units
+    promise.date == day and part.expires <= promise.expires and part.units <= promise.units
   }
 }
 
@@ -61,31 +62,39 @@ spec fn promised_by(promises: [Promise], last: Int) -> Int {
   promises.sum(promise => if promise.date is some(day) and day <= last { promise.units } else { 0 })
 }
 
-// The promised units that won't come, as they came already or are more than was ordered.
-spec fn stale(line: OrderLine, received: Int) -> Int {
-  max(received - line.delivered, 0)
-    + max(line.delivered + line.promises.sum(promise => promise.units) - line.ordered, 0)
+spec fn unrecorded(line: OrderLine, received: Int) -> Int { max(received - line.delivered, 0) }
+
+// The promised units that won't come, as they're more than was ordered.
+spec fn excess(line: OrderLine) -> Int {
+  max(line.delivered + line.promises.sum(promise => promise.units) - line.ordered, 0)
 }
 
-spec fn still_promised_by(line: OrderLine, received: Int, last: Int) -> Int {
-  max(promised_by(line.promises, last) - stale(line, received), 0)
+// What's promised from today through `last`, once `surplus` has come off the earliest promises.
+spec fn still_coming(promises: [Promise], surplus: Int, last: Int) -> Int {
+  max(promised_by(promises, last) - max(promised_by(promises, -1), surplus), 0)
 }
 
 pub spec fn still_due_by(line: OrderLine, received: Int, last: Int) -> Int {
-  still_promised_by(line, received, last) - still_promised_by(line, received, -1)
+  max(still_coming(line.promises, excess(line), last) - unrecorded(line, received), 0)
 }
 
-pub spec fn due_with(parts: [Incoming], day: Int, expires: Int) -> Int {
-  parts.sum(part => if part.status is :due(due) and due == day and part.expires == expires {
+// Whichever promises the receipts were for, what keeps through `until` is the same.
+spec fn keeps_its_dates(line: OrderLine, received: Int, until: Int) -> Bool {
+  received <= line.delivered or every promise in line.promises { until <= promise.expires }
+}
+
+// The units that are counted on to come on `day`, and to keep through `until`.
+pub spec fn due_with(parts: [Incoming], day: Int, until: Int) -> Int {
+  parts.sum(part => if part.status is :due(due) and due == day and until <= part.expires {
     part.units
   } else {
     0
   })
 }
 
-pub spec fn promised_with(promises: [Promise], day: Int, expires: Int) -> Int {
+pub spec fn promised_with(promises: [Promise], day: Int, until: Int) -> Int {
   promises.sum(
-    promise => if promise.date is some(date) and date == day and promise.expires == expires {
+    promise => if promise.date is some(date) and date == day and until <= promise.expires {
       promise.units
     } else {
       0
@@ -114,10 +123,12 @@ spec fn promised_and_good(promises: [Promise], last: Int, until: Int) -> Int {
 
 // How many of those are yet to come, even if every unrecorded receipt was for one of them.
 pub spec fn surely_unreceived(line: OrderLine, received: Int, last: Int, until: Int) -> Int {
-  max(promised_and_good(line.promises, last, until) - max(received - line.delivered, 0), 0)
+  max(promised_and_good(line.promises, last, until) - unrecorded(line, received), 0)
 }
 
 pub fn OrderLine.outstanding(self, received: Units) -> List<Incoming> {
+  spec stale = excess(self) + unrecorded(self, received)
+
   // The harm to rule out is counting on what has come already, whichever promises it was for.
   claim every last: Size {
     every until: Day {
@@ -136,77 +147,135 @@ pub fn OrderLine.outstanding(self, received: Units) -> List<Incoming> {
   claim every part in result { is_as_promised(part, @promises) }
 
   // Exactly this much is overdue, and this much due by each day.
-  claim overdue(result) == still_promised_by(self, received, -1)
+  claim overdue(result) == max(promised_by(@promises, -1) - stale, 0)
   claim every day: Size { due_by(result, day) == still_due_by(self, received, day) }
 
   claim not_booked_in(result) == max(@delivered - received, 0)
 
-  // No delivery grows or outlasts its promise, and one with nothing against it comes in full.
+  // No delivery grows or outlasts its promise, and one with nothing against it comes in full. Its
+  // expiry is only brought forward to that of a promise which a receipt could have been for.
   claim every day: Size {
-    every expires: Day {
-      promised = promised_with(@promises, day, expires)
-      promised - stale(self, received) <= due_with(result, day, expires) <= promised
+    every until: Day {
+      promised = promised_with(@promises, day, until)
+      due_with(result, day, until) <= promised
+        and if keeps_its_dates(self, received, until) {
+          due_with(result, day, until) >= promised - stale
+        }
     }
   }
 
   claim every part in result { part.order == @order and part.line == @line }
 
-  // Nothing says which promise a receipt fulfilled, or which one is stale when they add up to more
-  // than the order. Both are taken from the earliest, which is the cautious guess unless that one
-  // is overdue (see NOTES.md).
-  overpromised = max(@delivered + @promises.sum(promise => promise.units) - @ordered, 0)
-  var to_drop = overpromised + max(received - @delivered, 0)
+  // Nothing says which promise is stale when they add up to more than the order, or which one a
+  // receipt fulfilled. Both are taken to be the earliest. But since that's a guess, the receipts
+  // also put as many of the coming units in doubt, and the rest may be the ones that expire sooner.
+  unrecorded_units = max(received - @delivered, 0)
+  var to_drop = max(@delivered + @promises.sum(promise => promise.units) - @ordered, 0)
+  var to_match = unrecorded_units, to_doubt = unrecorded_units
+  var good_until = no_expiry  // Enough earlier units keep this long to explain all the receipts.
   var unplaced = max(@ordered - max(@delivered, received), 0)
   var parts = List<Incoming>()
-  if @delivered > received { parts.push(@part(@delivered - received, :not_booked_in)) }
+  @add_part(edit parts, max(@delivered - received, 0), :not_booked_in)
 
   by_date = @promises.sorted_by(promise => promise.date else Int.max_value())
   spec all_to_drop = to_drop
   spec all_to_place = unplaced
+  spec ever = Int.max_value()
   proof permutation_sum(by_date, @promises, promise => promise.units)
   for at, promise in by_date {
-    invariant 0 <= to_drop <= all_to_drop and unplaced <= all_to_place
-    invariant to_drop == 0 or unplaced == all_to_place
-    invariant all_to_place - unplaced + all_to_drop - to_drop
-      <= by_date[..at].sum(each => each.units)
+    invariant promised_by(by_date[..at], ever) <= by_date[..at].sum(each => each.units)
+    invariant to_drop == max(all_to_drop - promised_by(by_date[..at], ever), 0)
+    invariant to_match + to_drop == max(stale - promised_by(by_date[..at], ever), 0)
+    invariant 0 <= to_match <= to_doubt <= unrecorded_units
+    invariant unrecorded_units - to_doubt
+      == min(still_coming(by_date[..at], all_to_drop, ever), unrecorded_units)
+    invariant all_to_place - unplaced == max(promised_by(by_date[..at], ever) - stale, 0)
     invariant parts.sum(part => part.units)
       == max(@delivered - received, 0) + all_to_place - unplaced
     invariant parts.sum(part => units_due(part)) <= all_to_place - unplaced
-    invariant to_drop == max(all_to_drop - promised_by(by_date[..at], Int.max_value()), 0)
-    invariant overdue(parts) == max(promised_by(by_date[..at], -1) - all_to_drop, 0)
+    invariant overdue(parts) == max(promised_by(by_date[..at], -1) - stale, 0)
     invariant every last: Size {
-      overdue(parts) + due_by(parts, last) == max(promised_by(by_date[..at], last) - all_to_drop, 0)
+      due_by(parts, last)
+        == max(still_coming(by_date[..at], all_to_drop, last) - unrecorded_units, 0)
+    }
+
+    invariant every until: Day {
+      if until <= good_until {
+        promised_and_good(by_date[..at], ever, until) >= unrecorded_units - to_doubt
+      } else {
+        not keeps_its_dates(self, received, until)
+      }
     }
 
     invariant every last: Size {
-      every expires: Day {
-        promised = promised_with(by_date[..at], last, expires)
-        promised - (all_to_drop - to_drop) <= due_with(parts, last, expires) <= promised
+      every until: Day {
+        due_and_good(parts, last, until)
+          <= max(promised_and_good(by_date[..at], last, until) - unrecorded_units, 0)
+      }
+    }
+
+    invariant every last: Size {
+      every until: Day {
+        promised = promised_with(by_date[..at], last, until)
+        due_with(parts, last, until) <= promised
+          and if keeps_its_dates(self, received, until) {
+            due_with(parts, last, until) >= promised - (stale - to_drop - to_doubt)
+          }
       }
     }
 
     day = promise.date else continue
     prove every last: Day {
       if day <= last {
-        promised_by(by_date[..at], last) == promised_by(by_date[..at], Int.max_value())
+        promised_by(by_date[..at], last) == promised_by(by_date[..at], ever)
       }
     }
 
-    dropped = min(to_drop, promise.units)
-    to_drop -= dropped
-    kept = promise.units - dropped
-    if kept > 0 {
-      parts.push(@part(kept, if day < 0 { :overdue(day) } else { :due(day) }, promise.expires))
-      unplaced -= kept
+    prove every last: Day {
+      every until: Day {
+        if day <= last {
+          promised_and_good(by_date[..at], last, until)
+            == promised_and_good(by_date[..at], ever, until)
+        }
+      }
+    }
+
+    standing = promise.units - take_up_to(edit to_drop, promise.units)
+    matched = take_up_to(edit to_match, standing)
+    unplaced -= standing - matched
+    if day < 0 {
+      @add_part(edit parts, standing - matched, :overdue(day), promise.expires)
+      continue
+    }
+
+    doubted = take_up_to(edit to_doubt, standing)
+    @add_part(edit parts, doubted - matched, :maybe_received(day), promise.expires)
+    @add_part(edit parts, standing - doubted, :due(day), min(promise.expires, good_until))
+    if doubted > 0 {
+      good_until = min(good_until, promise.expires)
+    } else if standing >= unrecorded_units {
+      good_until = max(good_until, promise.expires)
     }
   }
 
   prove every last: Day { promised_by(by_date, last) == promised_by(@promises, last) }
-  if unplaced > 0 { parts.push(@part(unplaced, :undated)) }
-
+  @add_part(edit parts, unplaced, :undated)
   parts
 }
 
-fn OrderLine.part(self, count: Units, status: Status, expires: Day = no_expiry) -> Incoming {
-  Incoming { order: @order, line: @line, units: count, status, expires }
+fn take_up_to(edit left: Int, most: Units) -> Int {
+  taken = min(left, most)
+  left -= taken
+  taken
+}
+
+fn OrderLine.add_part(
+  self,
+  edit parts: List<Incoming>,
+  count: Units,
+  status: Status,
+  expires: Day = no_expiry,
+) {
+  if count == 0 { return }
+  parts.push(Incoming { order: @order, line: @line, units: count, status, expires })
 }

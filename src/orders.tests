@@ -21,8 +21,23 @@ test "a receipt that the supplier hasn't recorded comes off the earliest promise
   expect to_come(line, 120) == ""
 }
 
-test "a receipt is taken to be for an overdue promise before a coming one" {
-  expect to_come(line_of(80, 0, [(40, 5), (40, -1)]), 40) == "40 due(5)"
+test "a receipt that may be for an overdue promise or a coming one puts the coming one in doubt" {
+  line = line_of(150, 0, [(60, 5), (40, -1), (50, 9)])
+  expect to_come(line, 10) == "30 overdue(-1), 10 maybe_received(5), 50 due(5), 50 due(9)"
+  expect to_come(line, 60) == "40 maybe_received(5), 50 due(9)"
+  expect to_come(line, 70) == "30 maybe_received(5), 10 maybe_received(9), 40 due(9)"
+}
+
+test "after an unrecorded receipt, a delivery only keeps as long as an earlier one would have" {
+  promises: List<Promise> = [
+    Promise { units: 10, date: 0, expires: 14 },
+    Promise { units: 10, date: 7, expires: 21 },
+    Promise { units: 9, date: 14, expires: 28 },
+    Promise { units: 10, date: 21, expires: 35 },
+  ]
+  line = OrderLine { order: "PO-1", line: 1, ordered: 39, promises }
+  expect line.outstanding(0).map(part => part.expires) == [14, 21, 28, 35]
+  expect line.outstanding(10).map(part => part.expires) == [14, 21, 21]
 }
 
 test "an early delivery isn't promised again out of the line's undated rest" {

@@ -59,6 +59,7 @@ fn advice(worth_chasing: Incoming?, period: Period) -> Text {
   state: Text = match part.status {
     :not_booked_in => "said to be delivered, but not booked in"
     :overdue(day) => "overdue since {period.date_of(day)}"
+    :maybe_received(day) => "promised for {period.date_of(day)}, but may have come already"
     :due(day) => "promised for {period.date_of(day)}"
     :undated => "with no promised date"
   }

@@ -53,6 +53,7 @@ test "each kind of order to chase is explained" {
   (status, words) = each(
     (orders.Status.not_booked_in, "said to be delivered, but not booked in"),
     (orders.Status.overdue(-1), "overdue since 2027-02-28"),
+    (orders.Status.maybe_received(1), "promised for 2027-03-02, but may have come already"),
     (orders.Status.undated, "with no promised date"),
   )
   expect advice(Incoming { order: "PO-1", line: 2, units: 1200, status }, period)

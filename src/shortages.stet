@@ -92,7 +92,7 @@ fn Shortage.would_be_eased_by(self, part: Incoming) -> Bool {
 fn distance(status: orders.Status) -> Int {
   match status {
     :not_booked_in => Int.min_value()
-    :overdue(day) | :due(day) => day
+    :overdue(day) | :maybe_received(day) | :due(day) => day
     :undated => Int.max_value()
   }
 }

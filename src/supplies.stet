@@ -105,6 +105,18 @@ spec fn promised_on(line: Line, packs: Packs, today: Date, day: Int, expires: In
   orders.promised_with(counted_line(line, packs, today).promises, day, expires)
 }
 
+spec fn unreceived_by(
+  line: Line,
+  receipts: [Receipt],
+  packs: Packs,
+  today: Date,
+  day: Int,
+  until: Int,
+) -> Int {
+  received = received_on(line, receipts, packs)
+  orders.surely_unreceived(counted_line(line, packs, today), received, day, until)
+}
+
 // The parts are what's left of the lines, once each has had its own receipts taken off.
 spec fn is_rest_of(
   lines: [Line],
@@ -122,7 +134,9 @@ spec fn is_rest_of(
     and every day: Size {
       every expires: Day {
         orders.due_with(parts, day, expires)
-          <= lines.sum(line => promised_on(line, packs, today, day, expires))
+            <= lines.sum(line => promised_on(line, packs, today, day, expires))
+          and orders.due_and_good(parts, day, expires)
+            <= lines.sum(line => unreceived_by(line, receipts, packs, today, day, expires))
       }
     }
 }

@@ -16,7 +16,9 @@ spec fn is_rest_of_line(
     and every day: Size {
       every expires: Day {
         orders.due_with(parts, day, expires)
-          <= orders.promised_with(order_line.promises, day, expires)
+            <= orders.promised_with(order_line.promises, day, expires)
+          and orders.due_and_good(parts, day, expires)
+            <= orders.surely_unreceived(order_line, received, day, expires)
       }
     }
 }
