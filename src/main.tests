@@ -191,6 +191,16 @@ test "what was received on any order isn't counted again" with Peers = early_del
   })
 }
 
+test "a receipt whose order is spelled another way is an error" {
+  with_servers(() => {
+    receipts = page([receipt.replace("PO-7", "po-7")])
+    set_peer_behavior("storeroom", Behavior { path: "/receipts", body: receipts.body })
+    result = run_command(two_weeks)
+    expect result.exit_code == 3 and result.stdout == ""
+    expect result.stderr.contains("receipt r1")
+  })
+}
+
 fn used_once(days_ago: Int) -> Servers {
   used = `{"id":"u1","item":"GLV","quantity":1,"unit":"each","date":"DATE"}`
   Servers { usage: [used.replace("DATE", date_text(-days_ago))], lots: [], open_lines: [] }
