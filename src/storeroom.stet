@@ -53,10 +53,20 @@ fn read_lots(api: web.Client) -> List<Lot> {
 }
 
 fn read_receipts(api: web.Client, orders: [Text]) -> List<Receipt> {
-  by_order = tasks.map(orders, max_tasks: 8, order => {
-    pages.read_all<Receipt>(api, "/receipts?order={order}", receipt => "receipt {receipt.id}")
-      .filter(receipt => receipt.order == order)
-  })
-
+  by_order = tasks.map(orders, max_tasks: 8, order => receipts_on(api, order))
   by_order.flat_map(receipts => receipts)
+}
+
+fn receipts_on(api: web.Client, order: Str) -> List<Receipt> {
+  // A receipt that's left out, or that matches no order, would leave its delivery incoming.
+  claim if succeeds {
+    last pages.read_all<Receipt>(_, _, _) returned sent and sent == result
+  }
+
+  claim if succeeds {
+    every receipt in result { receipt.order == order }
+  }
+
+  pages.read_all<Receipt>(api, "/receipts?order={order}", receipt => "receipt {receipt.id}")
+    .filter(receipt => receipt.order == order)
 }
