@@ -52,6 +52,6 @@ SPEC.md is a brief, so these were decided here. The owner should confirm them.
   shortage's first day, or expires before it, is never named.
 - Supplies with no recent usage, and codes that aren't among the storeroom's items, are named at the end
   of the report.
-- One bad record stops the whole report: a repeated id, a negative quantity, a pack of unknown size, or
-  more than a trillion items.
+- One bad record stops the whole report: a repeated id, a negative quantity, a pack of unknown size, more
+  than a trillion items, or a receipt that doesn't name exactly the order that was asked for.
 - A call is tried up to three times, for 10 seconds each. A page can be up to 16 MiB.

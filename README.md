@@ -47,7 +47,7 @@ and the next page is asked for with `after=cursor`. The last page has no `next`.
 - `deliveries` lists what the supplier doesn't yet count in `delivered`, each as `quantity`,
   `promised?` and `expires?`, in the line's unit.
 - The storeroom has to list a receipt as soon as it lists the lot that came with it, under the
-  supplier's order and line number.
+  supplier's order and line number, spelled just as the supplier does.
 
 ## What's proved, and what's tested
 These are proved for every input on which the program carries on. That it accepts good records,
@@ -56,10 +56,11 @@ refuses bad ones and doesn't panic is only tested.
 **Reading the servers**
 - Receipts are wanted for every order with an open line, and are read after the lots. Usage is wanted
   for the whole history, through yesterday.
+- Each order keeps all the receipts that were read for it, and they all name that order.
 - A report is only made if every page that was asked for could be read, and each list came to its last
   page. The report is made of the lists that were read.
-- Only tested: the addresses that are called, that every page's and every order's records are kept,
-  and that an error exits with 3. Nothing can check that a server's lists are true.
+- Only tested: the addresses that are called, that every page's records are kept and every order's
+  receipts joined, and that an error exits with 3. Nothing can check that a server's lists are true.
 
 **Stock and orders**
 - Each supply has just its own lots, with their expiry dates, counted by its own pack sizes.

@@ -191,9 +191,10 @@ test "what was received on any order isn't counted again" with Peers = early_del
   })
 }
 
-test "a receipt whose order is spelled another way is an error" {
+test "a receipt whose order is spelled another way, or wasn't asked for, is an error" {
+  other = each("po-7", "PO-7 ", "PO-70")
   with_servers(() => {
-    receipts = page([receipt.replace("PO-7", "po-7")])
+    receipts = page([receipt.replace("r1", "r0"), receipt.replace("PO-7", other)])
     set_peer_behavior("storeroom", Behavior { path: "/receipts", body: receipts.body })
     result = run_command(two_weeks)
     expect result.exit_code == 3 and result.stdout == ""

@@ -1,4 +1,5 @@
 // The storeroom's server, which knows the supplies, their lots, their usage and what was received.
+import error
 import json { Json }
 import tasks
 import time { Date }
@@ -67,6 +68,13 @@ fn receipts_on(api: web.Client, order: Str) -> List<Receipt> {
     every receipt in result { receipt.order == order }
   }
 
-  pages.read_all<Receipt>(api, "/receipts?order={order}", receipt => "receipt {receipt.id}")
-    .filter(receipt => receipt.order == order)
+  path: Url = "/receipts?order={order}"
+  receipts = pages.read_all<Receipt>(api, path, receipt => "receipt {receipt.id}")
+  for receipt in receipts {
+    if receipt.order != order {
+      fail error.other("receipt {receipt.id} was sent for {order}, but is for {receipt.order}")
+    }
+  }
+
+  receipts
 }

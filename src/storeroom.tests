@@ -1,10 +1,6 @@
 test "the storeroom is asked for the usage of the given days, and for receipts last" {
-  receipts = `
-    {"records": [
-      {"id": "r1", "order": "PO/1", "line": 2, "quantity": 3, "unit": "case"},
-      {"id": "r2", "order": "PO/2", "line": 1, "quantity": 3, "unit": "case"}
-    ]}
-    `
+  receipts =
+    `{"records": [{"id": "r1", "order": "PO/1", "line": 2, "quantity": 3, "unit": "case"}]}`
   empty = web.reply(200, `{"records": []}`)
   var http = web.FakeHttp { replies: [empty, empty, empty, web.reply(200, receipts)] }
   api = web.Client { site: web.site("https://store.example") }
