@@ -75,3 +75,14 @@ test "each lender has a row of its own" {
 
     """
 }
+
+test "an order that's about to expire, or is used up in the shortage, isn't the one to chase" {
+  (larger, count) = each(
+    (Incoming { order: "PO-1", line: 1, units: 500, status: :overdue(-1), expires: 2 }, 40),
+    (Incoming { order: "PO-1", line: 1, units: 9, status: :due(5) }, 8),
+  )
+  useful = Incoming { order: "PO-2", line: 1, units: count, status: :undated }
+  gauze = Supply { ..ten_a_day("A", "Gauze", 20), incoming: [larger, useful] }
+  expect make(Inventory { supplies: [gauze], unknown_codes: [] }, period).text
+    .ends_with("PO-2 line 1: {count} with no promised date\n")
+}
