@@ -86,3 +86,54 @@ test "an order that's about to expire, or is used up in the shortage, isn't the 
   expect make(Inventory { supplies: [gauze], unknown_codes: [] }, period).text
     .ends_with("PO-2 line 1: {count} with no promised date\n")
 }
+
+// ## The order to chase, judged by what would happen if it came
+
+type Few = Int where 0 <= it <= 6
+type Portion = Int where 1 <= it <= 9
+type SampleDay = Int where -1 <= it <= 8
+data SamplePart { units: Portion, promised: SampleDay?, expires: SampleDay }
+
+fn SamplePart.on_line(self, line: Int) -> Incoming {
+  status: orders.Status = match @promised {
+    none => :undated
+    some(day) => if day < 0 { :overdue(day) } else { :due(day) }
+  }
+
+  Incoming { order: "PO", line, units: @units, status, expires: @expires }
+}
+
+fn short_of(supply: Supply) -> List<units.Units> { forecast.play([supply], 7)[0].short }
+
+// How many of the missing items a part would supply, if having it in time shrinks the shortage.
+fn worth_of(supply: Supply, at: Int, shortage: Shortage) -> Int {
+  Shortage { first, last, .. } = shortage
+  var hurried = copy supply
+  hurried.incoming[at].status =
+    :due(if supply.incoming[at].status is :due(day) { min(day, first) } else { first })
+  if short_of(hurried)[first..last + 1].sum() == shortage.units { return 0 }
+
+  var needs = List.filled(7, units.Units(0))
+  for day in first..=last { needs[day] = short_of(supply)[day] }
+  shortage.units - short_of(Supply { code: "", needs, incoming: [hurried.incoming[at]] }).sum()
+}
+
+test "the order to chase is the one that would help most" (
+  needs: [Few; 7],
+  stock: Few,
+  parts: [SamplePart; 3],
+) {
+  var supply = Supply { code: "A", needs: [], lots: [Batch { left: stock }] }
+  for need in needs { supply.needs.push(need) }
+  for at, part in parts { supply.incoming.push(part.on_line(at)) }
+
+  text = make(Inventory { supplies: [supply], unknown_codes: [] }, period).text
+  rows = text.lines().filter(row => row.starts_with("2027"))
+  for row, shortage in shortages.find(supply.needs, short_of(supply)) {
+    worths = List.filled_by(3, at => worth_of(supply, at, shortage))
+    match [0, 1, 2].first_where(at => rows[row].contains("PO line {at}:")) {
+      some(at) => expect worths[at] > 0 and worths[at] == worths.max()
+      none => expect worths.max() == 0
+    }
+  }
+}
