@@ -43,7 +43,7 @@ fn shortage_table(all: [Supply], outcomes: [Outcome], period: Period) -> Text {
         if earlier_count == 0 { "{shortage.first}" } else { "again" },
         title(supply),
         shortage.units.with_commas(),
-        advice(shortage.worth_chasing(supply.incoming), period),
+        advice(shortage.worth_chasing(outcomes[at].short, supply.incoming), period),
       ])
     }
   }

@@ -78,15 +78,21 @@ pub fn find(needs: [Units], short: [Units]) -> List<Shortage> {
 
 // Returns the part that would cover most of the shortage if it came in time. Of equals, it's the
 // one that should be nearest to arriving.
-pub fn Shortage.worth_chasing(self, incoming: [Incoming]) -> Incoming? {
+pub fn Shortage.worth_chasing(self, short: [Units], incoming: [Incoming]) -> Incoming? {
   incoming
-    .filter(part => @would_be_eased_by(part))
-    .min_by(part => (-min(part.units, @units), distance(part.status)))
+    .filter(part => @covered_by(part, short) > 0)
+    .min_by(part => (-@covered_by(part, short), distance(part.status)))
 }
 
-fn Shortage.would_be_eased_by(self, part: Incoming) -> Bool {
-  is_counted_already = part.status is :due(day) and day <= @first
-  not is_counted_already and part.expires >= @first
+fn Shortage.covered_by(self, part: Incoming, short: [Units]) -> Int {
+  // A part that's there on a short day is used up, so the shortage already allows for it.
+  if part.status is :due(day) and @missing_between(day, part.expires, short) > 0 { return 0 }
+  min(part.units, @missing_between(@first, part.expires, short))
+}
+
+fn Shortage.missing_between(self, from: Day, through: Day, short: [Units]) -> Int {
+  (first, last) = (max(from, @first), min(through, @last))
+  if first <= last { short[first..last + 1].sum() } else { 0 }
 }
 
 fn distance(status: orders.Status) -> Int {

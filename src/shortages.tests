@@ -5,14 +5,18 @@ test "a day that's covered ends a shortage, and a day with no need doesn't" {
 }
 
 const shortage = Shortage { first: 3, last: 5, units: 50 }
+const missing: List<Units> = [0, 0, 0, 10, 20, 20, 0, 30]
 
 fn part(count: Units, status: orders.Status) -> Incoming {
   Incoming { order: "PO-1", line: 1, units: count, status }
 }
 
 test "the order that would cover the most is chased" {
-  expect shortage.worth_chasing([part(1, :overdue(-2)), part(40, :undated), part(30, :due(6))])
-    == part(40, :undated)
+  expect shortage.worth_chasing(missing, [
+    part(1, :overdue(-2)),
+    part(40, :undated),
+    part(30, :due(6)),
+  ]) == part(40, :undated)
 }
 
 test "of orders that would cover it all, the nearest is chased" {
@@ -24,16 +28,21 @@ test "of orders that would cover it all, the nearest is chased" {
     part(50, :not_booked_in),
   ]
   for count in 1..=parts.size {
-    expect shortage.worth_chasing(parts[..count]) == parts[count - 1]
+    expect shortage.worth_chasing(missing, parts[..count]) == parts[count - 1]
   }
 }
 
 test "an order that's already counted, or would have expired, isn't chased" {
   expired = Incoming { ..part(50, :overdue(-1)), expires: 2 }
-  expect shortage.worth_chasing([part(50, :due(3)), expired]) is none
+  expect shortage.worth_chasing(missing, [
+    part(50, :due(3)),
+    part(50, :due(4)),
+    part(50, :due(5)),
+    expired,
+  ]) is none
 }
 
 test "an order is chased if it's a day late, or good for just the first day" {
-  helpful = each(part(50, :due(4)), Incoming { ..part(50, :undated), expires: 3 })
-  expect shortage.worth_chasing([helpful]) == helpful
+  helpful = each(part(50, :due(6)), Incoming { ..part(50, :undated), expires: 3 })
+  expect shortage.worth_chasing(missing, [helpful]) == helpful
 }
