@@ -31,3 +31,19 @@ test "a broken list is refused" {
 
   expect false
 }
+
+// Each page has the records that `records_on` gives it, and a next page that's never the last.
+fn endless(records_on: fn(Int) -> Text, cursor_on: fn(Int) -> Int) -> web.FakeHttp {
+  bodies = List.filled_by(1100, n => "\{\"records\":[{records_on(n)}],\"next\":\"{cursor_on(n)}\"}")
+  web.FakeHttp { replies: bodies.map(body => web.reply(200, body)) }
+}
+
+fn gives_up_by_itself(edit http: web.FakeHttp) -> Bool {
+  _ = read_names(edit http) catch _ { return http.sent.size < 1100 }
+  false
+}
+
+test "a list that goes on with empty pages is refused" {
+  var http = endless(_ => "", n => n)
+  expect gives_up_by_itself(edit http)
+}
