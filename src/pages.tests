@@ -47,3 +47,17 @@ test "a list that goes on with empty pages is refused" {
   var http = endless(_ => "", n => n)
   expect gives_up_by_itself(edit http)
 }
+
+type PageCount = Int where 0 <= it <= 50
+
+test "a list that stops bringing anything new is refused, however it goes on" (
+  good_pages: PageCount,
+  repeats_records: Bool,
+  cursor_cycle: u16?,
+) {
+  var http = endless(
+    n => if n < good_pages { "\"{n}\"" } else if repeats_records { "\"0\"" } else { "" },
+    n => if cursor_cycle is some(last) { n % (Int(last) + 1) } else { n },
+  )
+  expect gives_up_by_itself(edit http)
+}
