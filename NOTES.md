@@ -54,4 +54,5 @@ SPEC.md is a brief, so these were decided here. The owner should confirm them.
   of the report.
 - One bad record stops the whole report: a repeated id, a negative quantity, a pack of unknown size, more
   than a trillion items, or a receipt that doesn't name exactly the order that was asked for.
-- A call is tried up to three times, for 10 seconds each. A page can be up to 16 MiB.
+- A call is tried up to three times, for 10 seconds each. A page can be up to 16 MiB. A list that
+  goes on after 1,000 empty pages in a row is refused.

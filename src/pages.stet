@@ -7,6 +7,9 @@ data Page<T> { records: List<T>, next: Text? }
 
 Page<T: Json> is Json
 
+// A server may filter a page down to nothing, but this many in a row mean that its list won't end.
+const max_empty_run = 1000
+
 // The program only reads, so a call that fails can simply be made again.
 pub fn with_retries(take api: web.Client) -> web.Client {
   web.Client { ..api, retry: web.Retry { max_attempts: 3 } }
@@ -28,12 +31,13 @@ pub fn read_all<T: Json + Owned>(api: web.Client, path: Url, id_of: fn(T) -> Tex
   }
 
   var records = List<T>(), ids = Set<Text>(), cursors = Set<Text>()
-  var address = copy path
+  var address = copy path, empty_run = 0
   loop {
     invariant has_no_repeats(records.map(id_of))
       and every seen in records.map(id_of) { ids.has(seen) }
 
     Page { records: page, next } = api.get_json<Page<T>>(address)
+    empty_run = if page.is_empty() { empty_run + 1 } else { 0 }
     for record in take page {
       id = id_of(record)
       if ids.has(id) { fail error.other("{id} is listed twice") }
@@ -43,6 +47,7 @@ pub fn read_all<T: Json + Owned>(api: web.Client, path: Url, id_of: fn(T) -> Tex
 
     cursor = next else return records
     if cursors.has(cursor) { fail error.other("its pages go round in a circle") }
+    if empty_run == max_empty_run { fail error.other("it keeps sending empty pages") }
     cursors.add(cursor)
     address = path.add_query_param("after", cursor)
   }

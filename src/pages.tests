@@ -61,3 +61,14 @@ test "a list that stops bringing anything new is refused, however it goes on" (
   )
   expect gives_up_by_itself(edit http)
 }
+
+test "long runs of empty pages are read, if records come between them" {
+  bodies = List.filled_by(2000, n => match n {
+    999 => `{"records": ["a"], "next": "a"}`
+    1999 => `{"records": ["b"]}`
+    else => "\{\"records\": [], \"next\": \"{n}\"}"
+  })
+
+  var http = web.FakeHttp { replies: bodies.map(body => web.reply(200, body)) }
+  expect read_names(edit http) == ["a", "b"]
+}
