@@ -39,6 +39,23 @@ pub fn read(api: web.Client, first: Date, last: Date, orders: [Text]) -> Records
   claim before read_receipts(_, _) { read_lots returned _ }
   claim before read_lots(_) { read_receipts never called }
 
+  claim before read_receipts(_, asked) { asked == orders }
+
+  // Each list is passed on as it was read.
+  claim if succeeds {
+    last pages.read_all<Item> returned sent and sent == result.items
+  }
+
+  claim if succeeds {
+    last pages.read_all<Use> returned sent and sent == result.usage
+  }
+
+  claim if succeeds {
+    last pages.read_all<Lot> returned sent and sent == result.lots
+  }
+
+  claim if succeeds { last read_receipts returned sent and sent == result.receipts }
+
   claim if succeeds { has_unique_codes(result.items) }
   claim if succeeds { pages.read_all never failed }
 

@@ -28,6 +28,9 @@ pub fn configured() -> web.Client {
 
 pub fn open_lines(api: web.Client) -> List<Line> {
   claim if succeeds { pages.read_all never failed }
+  claim if succeeds {
+    last pages.read_all<Line>(_, _, _) returned sent and sent == result
+  }
 
   pages.read_all<Line>(api, "/order-lines?status=open", line => line.label())
 }

@@ -30,6 +30,10 @@ fn Catalog.find_all(edit self, codes: [Text]) -> List<Size> {
     any code in codes { @positions.get(code) == at }
   }
 
+  claim every code in codes {
+    if @positions.get(code) is some(at) { result.has(at) }
+  }
+
   var found = List<Size>()
   for code in codes {
     if @find(code) is some(at) { found.push(at) }
@@ -164,8 +168,11 @@ pub fn combine(records: Records, lines: [Line], period: Period) -> Inventory {
         supply.code == item.code
           and are_lots_of(item, supply.lots, records.lots, period.today)
           and is_incoming_of(item, supply.incoming, lines, records.receipts, period.today)
-          and every at in supply.substitutes {
+          and (every at in supply.substitutes {
             at < result.supplies.size and item.substitutes.has(result.supplies[at].code)
+          })
+          and every at, other in result.supplies {
+            if item.substitutes.has(other.code) { supply.substitutes.has(at) }
           }
       }
     }
@@ -195,8 +202,11 @@ pub fn combine(records: Records, lines: [Line], period: Period) -> Inventory {
       supply.code == items[done].code
         and supply.lots == lots[done]
         and supply.incoming == incoming[done]
-        and every other in supply.substitutes {
+        and (every other in supply.substitutes {
           other < items.size and items[done].substitutes.has(items[other].code)
+        })
+        and every other, listed in items {
+          if items[done].substitutes.has(listed.code) { supply.substitutes.has(other) }
         }
     }
 
