@@ -131,6 +131,15 @@ test "a shortage is listed with its date, size and order" {
   })
 }
 
+test "an undated delivery that expires before the shortage isn't chased"
+    with Peers = Servers {
+      open_lines: [order_line.replace(`"promised":"2027-03-09"`, `"expires":"2027-03-03"`)],
+    } {
+  with_servers(() => {
+    expect run_command(two_weeks).stdout.ends_with("550  none would help, so order more\n")
+  })
+}
+
 test "with no shortage, it exits with 0" {
   with_servers(() => {
     expect run_command("--weeks 2") == CommandResult {
