@@ -62,3 +62,22 @@ test "when a promise is listed beside its replacement, the later one counts" {
 test "a line with no promise has no date" {
   expect to_come(line_of(100, 0, []), 30) == "70 undated"
 }
+
+type Few = Int where 0 <= it <= 5
+type NearDay = Int where -2 <= it <= 2
+
+test "whatever its date, a promise keeps its expiry" (
+  samples: [(Few, NearDay?, NearDay?); 4],
+  unpromised: Few,
+) {
+  promises = samples.map(((count, date, expires)) => {
+    Promise { units: count, date: date.map(day => Int(day)), expires: expires else no_expiry }
+  })
+
+  ordered = promises.sum(promise => promise.units) + unpromised
+  parts = OrderLine { order: "PO-1", line: 1, ordered, promises }.outstanding(0)
+  for day in -2..=2 {
+    expect parts.sum(part => if part.expires == day { part.units } else { 0 })
+      == promises.sum(promise => if promise.expires == day { promise.units } else { 0 })
+  }
+}
