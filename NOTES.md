@@ -50,6 +50,7 @@ SPEC.md is a brief, so these were decided here. The owner should confirm them.
 - The order to chase is the supply's own undelivered part that would cover most of the shortage before
   it expires. Ties go to one that isn't booked in, then the earliest date, then one with no date. A part
   that's already used up by the shortage's last day, or expires before its first, is never named.
+- A line's undated units are one part, except that each delivery with an expiry is a part of its own.
 - Supplies with no recent usage, and codes that aren't among the storeroom's items, are named at the end
   of the report.
 - One bad record stops the whole report: a repeated id, a negative quantity, a pack of unknown size, more

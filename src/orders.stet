@@ -259,7 +259,25 @@ pub fn OrderLine.outstanding(self, received: Units) -> List<Incoming> {
   }
 
   prove every last: Day { promised_by(by_date, last) == promised_by(@promises, last) }
-  @add_part(edit parts, unplaced, :undated)
+  parts + @undated_parts(unplaced)
+}
+
+// Splits the units that have no date by when they'll expire, where the supplier has said.
+fn OrderLine.undated_parts(self, count: Units) -> List<Incoming> {
+  claim result.sum(part => part.units) == count
+  claim every part in result {
+    part.status is :undated and part.order == @order and part.line == @line
+  }
+
+  var parts = List<Incoming>(), left: Int = count
+  for promise in @promises {
+    if promise.date is none and promise.expires != no_expiry {
+      perishable = take_up_to(edit left, promise.units)
+      @add_part(edit parts, perishable, :undated, promise.expires)
+    }
+  }
+
+  @add_part(edit parts, left, :undated)
   parts
 }
 
