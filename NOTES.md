@@ -20,6 +20,11 @@ SPEC.md is a brief, so these were decided here. The owner should confirm them.
   offered for chasing.
 - **How does past usage become demand?** Each weekday needs that weekday's average over the past
   weeks. A supply that was new or out of stock in those weeks is therefore underestimated.
+- **Should a substitute's order be offered for chasing?** It isn't. So a shortage can say "none would
+  help, so order more" while an overdue order of its substitute would cover it.
+- **Should a code that's in use, but isn't among the storeroom's items, fail the run?** It's only named
+  at the end, so the exit code can be 0 though its demand wasn't forecast, even if there are no items
+  at all. The other choice is exit code 3, and then one retired code would stop every report.
 
 ## Rules that must always hold
 1. A delivery that I've already received is never counted again as incoming.

@@ -153,7 +153,7 @@ pub fn OrderLine.outstanding(self, received: Units) -> List<Incoming> {
   claim not_booked_in(result) == max(@delivered - received, 0)
 
   // No delivery grows or outlasts its promise, and one with nothing against it comes in full. Its
-  // expiry is only brought forward to that of a promise which a receipt could have been for.
+  // expiry is only brought forward after an unrecorded receipt, and at most to the line's earliest.
   claim every day: Size {
     every until: Day {
       promised = promised_with(@promises, day, until)
@@ -199,6 +199,7 @@ pub fn OrderLine.outstanding(self, received: Units) -> List<Incoming> {
         == max(still_coming(by_date[..at], all_to_drop, last) - unrecorded_units, 0)
     }
 
+    // What keeps as long as `good_until` covers the units that have been put in doubt so far.
     invariant every until: Day {
       if until <= good_until {
         promised_and_good(by_date[..at], ever, until) >= unrecorded_units - to_doubt
