@@ -355,6 +355,79 @@ test "lost output exits with 4" {
   })
 }
 
+// ## One supply, of which 100 are used each day
+
+// The shelf has `stock` single items, and a box holds 100.
+fn hundred_a_day(
+  stock: Int,
+  take open_lines: List<Text>,
+  take receipts: List<Text> = [],
+  expires: Int? = none,
+) -> Servers {
+  lot = object("'id':'l1','item':'GLV',{amount(stock, :each)},'expires':{date_or_null(expires)}")
+  usage = List.filled_by(28, n => {
+    object("'id':'u{n}','item':'GLV',{amount(100, :each)},'date':'{date_text(-1 - n)}'")
+  })
+
+  Servers { lots: [lot], usage, open_lines, receipts }
+}
+
+fn line_of(
+  ordered: Int,
+  delivered: Int,
+  deliveries: [Text],
+  order: Str = "PO-1",
+  line: Int = 1,
+) -> Text {
+  what = "'order':'{order}','line':{line},'item':'GLV','unit':'each'"
+  counts = "'ordered':{ordered},'delivered':{delivered}"
+  object("{what},{counts},'deliveries':[{deliveries.join(",")}]")
+}
+
+// With no id, the field is left out.
+fn id_field(name: Str, id: Str?) -> Text {
+  if id is some(text) { ",'{name}':'{text}'" } else { "" }
+}
+
+fn delivery_of(id: Str?, count: Int, promised: Int?, expires: Int? = none) -> Text {
+  dates = "'promised':{date_or_null(promised)},'expires':{date_or_null(expires)}"
+  object("'quantity':{count},{dates}{id_field("id", id)}")
+}
+
+fn receipt_of(delivery: Str?, count: Int, pack: Pack = :each) -> Text {
+  key = "'id':'r{count}','order':'PO-1','line':1"
+  object("{key},{amount(count, pack)}{id_field("delivery", delivery)}")
+}
+
+fn expect_all_clear() {
+  stdout = "From 2027-03-01 through 2027-04-11, 0 of 1 supply will run short.\n"
+  with_servers(() => { expect run_command("") == CommandResult { stdout } })
+}
+
+// Expects one shortage, which lasts from day `first` to the end of the six weeks.
+fn expect_short_from(first: Int, size: Str, advice: Str) {
+  with_servers(() => {
+    result = run_command("")
+    rows = result.stdout.lines().filter(line => line.starts_with("2027"))
+    expect rows.map(row => row.words().list().join(" "))
+      == ["{date_text(first)} {date_text(41)} {first} GLV Gloves {size} {advice}"]
+    expect result.exit_code == 1
+  })
+}
+
+test "a delivery that's booked in by its id isn't taken for an earlier one that never came" {
+  line = line_of(5000, 1000, [delivery_of("D2", 4000, 20)])
+  with Peers = hundred_a_day(4000, [line], [receipt_of("D2", 4000)]) {
+    expect_short_from(40, "200", "PO-1 line 1: 1,000 said to be delivered, but not booked in")
+  }
+}
+
+test "a receipt that names no listed delivery is taken for what the supplier has recorded" {
+  line = line_of(5000, 1000, [delivery_of("D2", 4000, 10)])
+  booked = receipt_of("D1", 1000).replace(`"D1"`, each(`"D1"`, `"d2"`, `"D2 "`, `""`, "null"))
+  with Peers = hundred_a_day(1000, [line], [booked]) { expect_all_clear() }
+}
+
 // ## The whole command against a model that follows single items
 
 type Code = gauze | tubing
