@@ -17,7 +17,16 @@ pub data Item is Json {
 
 pub data Lot is Json { id: Text, item: Text, quantity: Units, unit: Unit, expires: Date? = none }
 pub data Use is Json { id: Text, item: Text, quantity: Units, unit: Unit, date: Date }
-pub data Receipt is Json { id: Text, order: Text, line: Int, quantity: Units, unit: Unit }
+
+pub data Receipt is Json {
+  id: Text,
+  order: Text,
+  line: Int,
+  delivery: Text? = none,  // the id of the supplier's delivery that this was for
+  quantity: Units,
+  unit: Unit,
+}
+
 pub data Records { items: List<Item>, lots: List<Lot>, usage: List<Use>, receipts: List<Receipt> }
 
 pub fn Item.packs(self) -> Packs { Packs { per_box: @per_box, per_case: @per_case } }

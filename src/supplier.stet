@@ -5,7 +5,12 @@ import web
 import ./pages
 import ./units { Unit, Units }
 
-pub data Delivery { quantity: Units, promised: Date? = none, expires: Date? = none }
+pub data Delivery {
+  id: Text? = none,
+  quantity: Units,
+  promised: Date? = none,
+  expires: Date? = none,
+}
 
 // Every quantity on a line, including those of its deliveries, is in the line's unit.
 pub data Line {

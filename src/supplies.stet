@@ -5,7 +5,7 @@ import ./forecast { Supply }
 import ./orders { Incoming, OrderLine, Promise }
 import ./shelf { Batch, Day, no_expiry }
 import ./storeroom { Item, Lot, Receipt, Records }
-import ./supplier { Line }
+import ./supplier { Delivery, Line }
 import ./units { CountError, Packs, Unit, Units }
 
 part proofs/supplies
@@ -88,6 +88,12 @@ spec fn received_on(line: Line, receipts: [Receipt], packs: Packs) -> Int {
   sum_of(receipts_for(line, receipts), packs)
 }
 
+// How much of a delivery its line's receipts have booked in under its id.
+spec fn booked_in(delivery: Delivery, own_receipts: [Receipt], packs: Packs) -> Int {
+  if delivery.id is none or delivery.id == "" { return 0 }
+  sum_of(own_receipts.filter(receipt => receipt.delivery == delivery.id), packs)
+}
+
 spec fn are_lots_of(item: Item, batches: [Batch], lots: [Lot], today: Date) -> Bool {
   batches == lots.filter(lot => lot.item == item.code).map(lot => Batch {
     left: counted(packs_of(item), lot.quantity, lot.unit),
@@ -105,8 +111,26 @@ spec fn due_on(line: Line, receipts: [Receipt], packs: Packs, today: Date, day: 
   orders.still_due_by(counted_line(line, packs, today), received_on(line, receipts, packs), day)
 }
 
-spec fn promised_on(line: Line, packs: Packs, today: Date, day: Int, expires: Int) -> Int {
-  orders.promised_with(counted_line(line, packs, today).promises, day, expires)
+// What's promised for `day` and keeps through `until`, less what's booked in under its id.
+spec fn unbooked_on(
+  line: Line,
+  own_receipts: [Receipt],
+  packs: Packs,
+  today: Date,
+  day: Int,
+  until: Int,
+) -> Int {
+  line.deliveries.sum(delivery => {
+    is_for_day = delivery.promised is some(date) and time.days_between(today, date) == day
+    if is_for_day and until <= last_good_day(delivery.expires, today) {
+      max(
+        counted(packs, delivery.quantity, line.unit) - booked_in(delivery, own_receipts, packs),
+        0,
+      )
+    } else {
+      0
+    }
+  })
 }
 
 spec fn unreceived_by(
@@ -137,8 +161,9 @@ spec fn is_rest_of(
     })
     and every day: Size {
       every expires: Day {
-        orders.due_with(parts, day, expires)
-            <= lines.sum(line => promised_on(line, packs, today, day, expires))
+        orders.due_with(parts, day, expires) <= lines.sum(
+          line => unbooked_on(line, receipts_for(line, receipts), packs, today, day, expires)
+        )
           and orders.due_and_good(parts, day, expires)
             <= lines.sum(line => unreceived_by(line, receipts, packs, today, day, expires))
       }
@@ -294,7 +319,7 @@ fn still_to_come(
   period: Period,
 ) -> List<Incoming> {
   claim if succeeds {
-    is_rest_of_line(line, result, sum_of(own_receipts, packs), packs, period.today)
+    is_rest_of_line(line, result, own_receipts, packs, period.today)
   }
 
   in_singles(line, packs, period).outstanding(total_received(own_receipts, packs))

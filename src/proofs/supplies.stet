@@ -4,11 +4,12 @@ part of supplies
 spec fn is_rest_of_line(
   line: Line,
   parts: [Incoming],
-  received: Int,
+  own_receipts: [Receipt],
   packs: Packs,
   today: Date,
 ) -> Bool {
   order_line = counted_line(line, packs, today)
+  received = sum_of(own_receipts, packs)
   parts.sum(part => part.units) == max(max(order_line.ordered, order_line.delivered) - received, 0)
     and (every day: Size {
       orders.due_by(parts, day) == orders.still_due_by(order_line, received, day)
@@ -16,7 +17,7 @@ spec fn is_rest_of_line(
     and every day: Size {
       every expires: Day {
         orders.due_with(parts, day, expires)
-            <= orders.promised_with(order_line.promises, day, expires)
+            <= unbooked_on(line, own_receipts, packs, today, day, expires)
           and orders.due_and_good(parts, day, expires)
             <= orders.surely_unreceived(order_line, received, day, expires)
       }
@@ -33,7 +34,7 @@ proof fn rests_join(
   today: Date,
 ) {
   require is_rest_of(lines, parts, receipts, packs, today),
-    is_rest_of_line(line, more, received_on(line, receipts, packs), packs, today)
+    is_rest_of_line(line, more, receipts_for(line, receipts), packs, today)
   claim is_rest_of(lines + [line], parts + more, receipts, packs, today)
 }
 
