@@ -5,13 +5,6 @@ SPEC.md is a brief, so these were decided here. The owner should confirm them.
 
 - **What do the two servers' APIs look like?** The spec gives none, so README.md defines them. Real
   servers will need src/storeroom.stet and src/supplier.stet adapted.
-- **Can receipts say which delivery they were for?** They don't, which has two costs that a delivery id
-  would remove.
-  - A delivery that comes early, while an earlier one that the supplier calls delivered isn't booked in,
-    is taken for that earlier one and still counted on. **That breaks rule 1, and can give a false
-    all-clear.** The records look just like those of a split delivery that's going to plan.
-  - A receipt that the supplier hasn't recorded could be for any promise, so it's taken off the coming
-    ones even if an overdue one would explain it. That can warn needlessly until the supplier catches up.
 - **How far ahead do a substitute's "own needs" reach?** To the end of the forecast, and not just
   that day. So a longer forecast can lend less, and show an earlier shortage for the borrower.
 - **Does a delivery cover the day that it's promised for, and a lot the day that it expires?** Yes to
@@ -27,7 +20,9 @@ SPEC.md is a brief, so these were decided here. The owner should confirm them.
   at all. The other choice is exit code 3, and then one retired code would stop every report.
 
 ## Rules that must always hold
-1. A delivery that I've already received is never counted again as incoming.
+1. A delivery that I've already received is never counted again as incoming. If I've booked it in under
+   its id, that holds however far the supplier's records lag. README.md gives the limit for receipts
+   that are matched by total, and that guess isn't to be sharpened.
 2. Expired stock never covers demand.
 3. An order without a promised date never covers demand, and a promised one doesn't before its date.
 4. No unit is used twice, and the lots that expire first are used first.
@@ -41,10 +36,10 @@ SPEC.md is a brief, so these were decided here. The owner should confirm them.
 - A shortage lasts until a day's need is met in full. A day with no need doesn't end it. A supply's
   later shortages say "again" in place of their days of cover.
 - Any excess of promises over the order comes off the earliest promises.
-- Receipts are matched by order line and total, and not by delivery. What the supplier hasn't recorded
-  yet comes off the earliest promises from today on. As much of that as an overdue promise would explain
-  is offered for chasing, as "may have come already". The line's other deliveries are taken to keep no
-  longer than the earlier ones that the receipts could have been for.
+- Where receipts are matched by their line's total, what the supplier hasn't recorded yet comes off the
+  earliest promises from today on. As much of that as an overdue promise would explain is offered for
+  chasing, as "may have come already". The line's other deliveries are taken to keep no longer than the
+  earlier ones that the receipts could have been for.
 - What the supplier calls delivered, but the storeroom hasn't booked in, covers nothing.
 - A delivery that's booked in between the reading of the lots and of the receipts is missed by that run,
   which may warn needlessly. The next run has it.

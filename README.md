@@ -39,15 +39,31 @@ and the next page is asked for with `after=cursor`. The last page has no `next`.
 | Storeroom | `/items` | `code`, `name`, `per_box?`, `per_case?`, `substitutes?` (codes, preferred first) |
 | Storeroom | `/lots` | `id`, `item`, `quantity` (what's left now), `unit`, `expires?` |
 | Storeroom | `/usage?from=DATE&to=DATE` | `id`, `item`, `quantity`, `unit`, `date`. Both dates are included |
-| Storeroom | `/receipts?order=ORDER` | `id`, `order`, `line`, `quantity`, `unit` |
+| Storeroom | `/receipts?order=ORDER` | `id`, `order`, `line`, `delivery?`, `quantity`, `unit` |
 | Supplier | `/order-lines?status=open` | `order`, `line`, `item`, `unit`, `ordered`, `delivered`, `deliveries?` |
 
 - `unit` is `each`, `box` or `case`, and `per_box` and `per_case` both count single items. Quantities
   and `line` are whole numbers, dates look like `2027-01-07`, and `item` is the storeroom's code.
-- `deliveries` lists what the supplier doesn't yet count in `delivered`, each as `quantity`,
+- `deliveries` lists what the supplier doesn't yet count in `delivered`, each as `id?`, `quantity`,
   `promised?` and `expires?`, in the line's unit.
 - The storeroom has to list a receipt as soon as it lists the lot that came with it, under the
   supplier's order and line number, spelled just as the supplier does.
+
+### Saying which delivery came
+A receipt's `delivery` names the `id` of a delivery on its own order line. Both are text, and match
+only when spelled exactly alike. Missing, null and empty all mean that there's none.
+
+- Receipts that name a listed delivery count as if the supplier had already recorded that much of it
+  as delivered, up to its quantity, whether it's due, overdue or undated.
+- Anything beyond that quantity is matched by the line's total alone. So is a receipt that names no
+  delivery, or one that its line doesn't list.
+- A supplier who records part of a delivery has to list the rest under a new id. Otherwise the
+  receipts for the first part come off the rest too.
+
+**Without ids, a false all-clear and needless warnings remain possible,** as they do for whatever else
+is matched by total. If a delivery comes early, while an earlier one that the supplier calls delivered
+isn't booked in, it's taken for that earlier one and still counted on. And a receipt that the supplier
+hasn't recorded comes off the coming promises, even if it was for an overdue one.
 
 ## What's proved, and what's tested
 These are proved for every input on which the program carries on. That it accepts good records,
@@ -64,11 +80,14 @@ refuses bad ones and doesn't panic is only tested.
 
 **Stock and orders**
 - Each supply has just its own lots, with their expiry dates, counted by its own pack sizes.
+- What's booked in under the id of a delivery that its line still lists is never counted on again,
+  whatever the supplier calls delivered. Up to that delivery's quantity, it moves from the promise to
+  what's delivered, and nothing else does. The next three points hold of the line after that move.
 - Each order line has all of its own receipts taken off, and no others. What's still to come is what
   was ordered (or sent, if that's more) less those.
 - Whichever promises an unrecorded receipt was for, no more is counted on than is still to come, by any
   day and for any expiry. This takes it that what the supplier calls delivered was booked in first (see
-  NOTES.md).
+  the limit above).
 - What's due by each day is exactly what was promised from today to then, less unrecorded receipts and
   any excess over the order that overdue promises don't explain. No delivery is larger, or keeps longer,
   than promised. How much sooner one is taken to expire after an unrecorded receipt is only tested.

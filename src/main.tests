@@ -428,6 +428,48 @@ test "a receipt that names no listed delivery is taken for what the supplier has
   with Peers = hundred_a_day(1000, [line], [booked]) { expect_all_clear() }
 }
 
+test "a receipt that names an overdue delivery leaves the coming one counted on" {
+  line = line_of(4300, 0, [delivery_of("D1", 1000, -3), delivery_of("D2", 3300, 10)])
+  with Peers = hundred_a_day(1000, [line], [receipt_of("D1", 10, :box)]) { expect_all_clear() }
+  with Peers = hundred_a_day(1000, [line], [receipt_of(none, 10, :box)]) {
+    expect_short_from(
+      33,
+      "900",
+      "PO-1 line 1: 1,000 promised for 2027-03-11, but may have come already",
+    )
+  }
+}
+
+test "the rest of a named delivery is still due, and the next one keeps its own expiry" {
+  line = line_of(4000, 0, [delivery_of("D1", 1000, 2, expires: 9), delivery_of("D2", 3000, 10)])
+  with Peers = hundred_a_day(600, [line], [receipt_of("D1", 600)], expires: 9) {
+    expect_short_from(40, "200", "none would help, so order more")
+  }
+}
+
+test "receipts beyond a delivery's quantity come off its line, and not off another's with that id" {
+  lines: List<Text> = [
+    line_of(3000, 0, [delivery_of("D1", 1000, 2), delivery_of("D2", 2000, 16)]),
+    line_of(500, 0, [delivery_of("D1", 500, 2)], line: 2),
+  ]
+  with Peers = hundred_a_day(1500, lines, [receipt_of("D1", 700), receipt_of("D1", 800)]) {
+    expect_short_from(35, "700", "none would help, so order more")
+  }
+}
+
+test "an undated delivery that's booked in by its id isn't chased, or taken off a dated one" {
+  line = line_of(4000, 0, [delivery_of("D1", 1000, none), delivery_of("D2", 3000, 10)])
+  with Peers = hundred_a_day(1000, [line], [receipt_of("D1", 1000)]) {
+    expect_short_from(40, "200", "none would help, so order more")
+  }
+}
+
+test "a receipt and a delivery that both have no id aren't a match" {
+  no_id: Str? = each(none, some(""))
+  line = line_of(5000, 1000, [delivery_of(no_id, 4000, 10)])
+  with Peers = hundred_a_day(1000, [line], [receipt_of(no_id, 1000)]) { expect_all_clear() }
+}
+
 // ## The whole command against a model that follows single items
 
 type Code = gauze | tubing
@@ -441,8 +483,12 @@ type OneOrTwo = Int where 1 <= it <= 2
 
 data SampleLot { code: Code, count: Few, pack: Pack, expires: Date? }
 data SampleUse { code: Code, count: Few, pack: Pack, date: PastDate }
-data SampleReceipt { count: Few, pack: Pack }
-data SamplePromise { count: Few, date: Date?, expires: Date? }
+
+// A line's promises have the ids D0 and D1, if they have any. So none has D2.
+type DeliveryNumber = Int where 0 <= it <= 2
+
+data SampleReceipt { count: Few, pack: Pack, delivery: DeliveryNumber? }
+data SamplePromise { has_id: Bool, count: Few, date: Date?, expires: Date? }
 
 data SampleLine {
   code: Code,
@@ -503,15 +549,24 @@ fn World.servers(self) -> Servers {
     key = "'order':'PO {at % 2}','line':{at / 2 + 1}"
     what = "'item':'{line.code.name}','unit':'{line.pack.name}'"
     counts = "'ordered':{line.ordered},'delivered':{line.delivered}"
-    deliveries = line.promises.map(promise => {
-      dates = "'promised':{date_or_null(promise.date)},'expires':{date_or_null(promise.expires)}"
-      object("'quantity':{promise.count},{dates}")
-    })
+    var deliveries = List<Text>()
+    for number, promise in line.promises {
+      id: Text = if promise.has_id { "D{number}" } else { "" }
+      deliveries.push(
+        delivery_of(
+          id,
+          promise.count,
+          promise.date.map(day => Int(day)),
+          promise.expires.map(day => Int(day)),
+        )
+      )
+    }
 
     servers.open_lines.push(object("{key},{what},{counts},'deliveries':[{deliveries.join(",")}]"))
     for id, slot in line.receipts {
       got = slot else continue
-      servers.receipts.push(object("'id':'{at}-{id}',{key},{amount(got.count, got.pack)}"))
+      named: Text = if got.delivery is some(number) { ",'delivery':'D{number}'" } else { "" }
+      servers.receipts.push(object("'id':'{at}-{id}',{key},{amount(got.count, got.pack)}{named}"))
     }
   }
 
@@ -520,22 +575,35 @@ fn World.servers(self) -> Servers {
 
 data Single { first_day: Int, last_day: Int }
 
-// Lines up all that the supplier has promised, and keeps the last that the order has room for. Of
+// A received item that names a promise moves one of its items to the delivered ones, while it has
+// any. The model lines up what's still promised, and keeps the last that the order has room for. Of
 // those that aren't overdue, it strikes one off the front for each unrecorded item that was
 // received. The rest keep no longer than those, since any of them may be the ones that came.
 fn SampleLine.singles(self) -> List<Single> {
   size = pack_size(@code, @pack)
-  (ordered, delivered) = (size * @ordered, size * @delivered)
-  var promised = List<Single>()
-  for promise in @promises {
+  var received = List<DeliveryNumber?>()
+  for slot in @receipts {
+    if slot is some(got) {
+      received.grow_by(got.count * pack_size(@code, got.pack), got.delivery)
+    }
+  }
+
+  var promised = List<Single>(), delivered = size * @delivered
+  for number, promise in @promises {
     single = Single { first_day: promise.date else 99, last_day: promise.expires else 99 }
-    promised.grow_by(size * promise.count, single)
+    for item in 0..size * promise.count {
+      if promise.has_id and item < received.count(named => named == number) {
+        delivered += 1
+      } else {
+        promised.push(single)
+      }
+    }
   }
 
   promised.sort_by(single => single.first_day)
-  coming = promised.last_items(ordered - delivered).filter(single => single.first_day >= 0)
-  received = @receipts.sum(slot => slot.map(got => got.count * pack_size(@code, got.pack)) else 0)
-  struck = coming.first_items(max(received - delivered, 0))
+  room = max(size * @ordered - delivered, 0)
+  coming = promised.last_items(room).filter(single => single.first_day >= 0)
+  struck = coming.first_items(max(received.size - delivered, 0))
   limit = struck.map(single => single.last_day).min() else 99
   coming[struck.size..].map(single => Single { ..single, last_day: min(single.last_day, limit) })
 }

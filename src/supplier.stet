@@ -25,6 +25,9 @@ pub data Line {
 
 pub Line is Json
 
+// An empty id is the same as none.
+pub fn Delivery.has_id(self) -> Bool { @id is some(id) and not id.is_empty() }
+
 pub fn Line.label(self) -> Text { "order {@order} line {@line}" }
 
 pub fn configured() -> web.Client {

@@ -48,31 +48,19 @@ spec fn packs_of(item: Item) -> Packs { Packs { per_box: item.per_box, per_case:
 
 // A record whose pack has no size, or that's over the limit, is refused before this matters.
 spec fn counted(packs: Packs, quantity: Units, unit: Unit) -> Units {
-  count = match unit {
+  as_units(match unit {
     :each => quantity
     :box => quantity * (packs.per_box else 0)
     :case => quantity * (packs.per_case else 0)
-  }
+  })
+}
 
-  if count <= 1_000_000_000_000 { count } else { 0 }
+spec fn as_units(count: Int) -> Units {
+  if 0 <= count <= 1_000_000_000_000 { count } else { 0 }
 }
 
 spec fn last_good_day(expires: Date?, today: Date) -> Day {
   if expires is some(date) { time.days_between(today, date) } else { no_expiry }
-}
-
-spec fn counted_line(line: Line, packs: Packs, today: Date) -> OrderLine {
-  OrderLine {
-    order: line.order,
-    line: line.line,
-    ordered: counted(packs, line.ordered, line.unit),
-    delivered: counted(packs, line.delivered, line.unit),
-    promises: line.deliveries.map(delivery => Promise {
-      units: counted(packs, delivery.quantity, line.unit),
-      date: delivery.promised.map(date => time.days_between(today, date)),
-      expires: last_good_day(delivery.expires, today),
-    }),
-  }
 }
 
 // All of a line's own receipts, and no others.
@@ -94,6 +82,37 @@ spec fn booked_in(delivery: Delivery, own_receipts: [Receipt], packs: Packs) -> 
   sum_of(own_receipts.filter(receipt => receipt.delivery == delivery.id), packs)
 }
 
+spec fn arrived_of(delivery: Delivery, unit: Unit, own_receipts: [Receipt], packs: Packs) -> Int {
+  min(booked_in(delivery, own_receipts, packs), counted(packs, delivery.quantity, unit))
+}
+
+spec fn rest_of(
+  delivery: Delivery,
+  unit: Unit,
+  own_receipts: [Receipt],
+  packs: Packs,
+  today: Date,
+) -> Promise {
+  listed = counted(packs, delivery.quantity, unit)
+  Promise {
+    units: as_units(listed - arrived_of(delivery, unit, own_receipts, packs)),
+    date: delivery.promised.map(date => time.days_between(today, date)),
+    expires: last_good_day(delivery.expires, today),
+  }
+}
+
+// What's booked in under a delivery's id counts as delivered, up to that delivery's quantity.
+spec fn counted_line(line: Line, own_receipts: [Receipt], packs: Packs, today: Date) -> OrderLine {
+  arrived = line.deliveries.sum(each => arrived_of(each, line.unit, own_receipts, packs))
+  OrderLine {
+    order: line.order,
+    line: line.line,
+    ordered: counted(packs, line.ordered, line.unit),
+    delivered: as_units(counted(packs, line.delivered, line.unit) + arrived),
+    promises: line.deliveries.map(each => rest_of(each, line.unit, own_receipts, packs, today)),
+  }
+}
+
 spec fn are_lots_of(item: Item, batches: [Batch], lots: [Lot], today: Date) -> Bool {
   batches == lots.filter(lot => lot.item == item.code).map(lot => Batch {
     left: counted(packs_of(item), lot.quantity, lot.unit),
@@ -102,13 +121,14 @@ spec fn are_lots_of(item: Item, batches: [Batch], lots: [Lot], today: Date) -> B
   })
 }
 
-spec fn unreceived(line: Line, receipts: [Receipt], packs: Packs) -> Int {
-  sent = max(counted(packs, line.ordered, line.unit), counted(packs, line.delivered, line.unit))
-  max(sent - received_on(line, receipts, packs), 0)
+spec fn unreceived(line: Line, receipts: [Receipt], packs: Packs, today: Date) -> Int {
+  order_line = counted_line(line, receipts_for(line, receipts), packs, today)
+  max(max(order_line.ordered, order_line.delivered) - received_on(line, receipts, packs), 0)
 }
 
 spec fn due_on(line: Line, receipts: [Receipt], packs: Packs, today: Date, day: Int) -> Int {
-  orders.still_due_by(counted_line(line, packs, today), received_on(line, receipts, packs), day)
+  order_line = counted_line(line, receipts_for(line, receipts), packs, today)
+  orders.still_due_by(order_line, received_on(line, receipts, packs), day)
 }
 
 // What's promised for `day` and keeps through `until`, less what's booked in under its id.
@@ -141,8 +161,8 @@ spec fn unreceived_by(
   day: Int,
   until: Int,
 ) -> Int {
-  received = received_on(line, receipts, packs)
-  orders.surely_unreceived(counted_line(line, packs, today), received, day, until)
+  order_line = counted_line(line, receipts_for(line, receipts), packs, today)
+  orders.surely_unreceived(order_line, received_on(line, receipts, packs), day, until)
 }
 
 // The parts are what's left of the lines, once each has had its own receipts taken off.
@@ -155,7 +175,7 @@ spec fn is_rest_of(
 ) -> Bool {
   opaque
 
-  parts.sum(part => part.units) == lines.sum(line => unreceived(line, receipts, packs))
+  parts.sum(part => part.units) == lines.sum(line => unreceived(line, receipts, packs, today))
     and (every day: Size {
       orders.due_by(parts, day) == lines.sum(line => due_on(line, receipts, packs, today, day))
     })
@@ -322,23 +342,39 @@ fn still_to_come(
     is_rest_of_line(line, result, own_receipts, packs, period.today)
   }
 
-  in_singles(line, packs, period).outstanding(total_received(own_receipts, packs))
+  caught_up(line, own_receipts, packs, period).outstanding(total_received(own_receipts, packs))
 }
 
-fn in_singles(line: Line, packs: Packs, period: Period) -> OrderLine {
-  claim if succeeds { result == counted_line(line, packs, period.today) }
+// Returns the line in single items, as if the supplier had already recorded what's been booked in
+// under the ids of its deliveries.
+fn caught_up(line: Line, own_receipts: [Receipt], packs: Packs, period: Period) -> OrderLine {
+  claim if succeeds {
+    result == counted_line(line, own_receipts, packs, period.today)
+  }
 
-  OrderLine {
-    order: line.order,
-    line: line.line,
-    ordered: packs.singles(line.ordered, line.unit),
-    delivered: packs.singles(line.delivered, line.unit),
-    promises: line.deliveries.map(delivery => Promise {
-      units: packs.singles(delivery.quantity, line.unit),
+  by_delivery = own_receipts.group_by(receipt => copy receipt.delivery)
+  ordered = packs.singles(line.ordered, line.unit)
+  var delivered = packs.singles(line.delivered, line.unit), promises = List<Promise>()
+  for at, delivery in line.deliveries {
+    invariant delivered
+      == counted(packs, line.delivered, line.unit)
+        + line.deliveries[..at].sum(each => arrived_of(each, line.unit, own_receipts, packs))
+    invariant promises == line.deliveries[..at].map(
+      each => rest_of(each, line.unit, own_receipts, packs, period.today)
+    )
+
+    listed = packs.singles(delivery.quantity, line.unit)
+    named = if delivery.has_id() { by_delivery.get(delivery.id) else [] } else { [] }
+    arrived = min(listed, total_received(named, packs))
+    delivered = units.add(delivered, arrived)
+    promises.push(Promise {
+      units: listed - arrived,
       date: delivery.promised.map(date => period.day_of(date)),
       expires: period.expiry_of(delivery.expires),
-    }),
+    })
   }
+
+  OrderLine { order: line.order, line: line.line, ordered, delivered, promises }
 }
 
 fn total_received(receipts: [Receipt], packs: Packs) -> Units {

@@ -94,3 +94,57 @@ test "substitutes keep their order of preference" {
   all = combine(Records { ..only_gloves, items }, [], period).supplies
   expect all[0].substitutes.map(at => copy all[at].code) == ["C", "D", "B"]
 }
+
+// ## What really happened to a line's deliveries, however much of it the supplier knows
+
+type Few = Int where 0 <= it <= 3
+type NearDay = Int where -2 <= it <= 2
+
+// It comes in two loads, which are both booked in under its id, and `to_come` is the rest.
+data Shipment { loads: [Few; 2], to_come: Few, promised: NearDay?, is_recorded: Bool }
+
+test "with ids on every receipt, just what hasn't come is incoming" (
+  shipments: [Shipment; 3],
+  lost: Few,  // The supplier calls these delivered, but they never came.
+) {
+  var line = Line { order: "A", line: 1, item: "GLV", unit: :box, ordered: lost, delivered: lost }
+  var receipts = List<Receipt>(), expected = List<Text>()
+  if lost > 0 {
+    expected.push("{100 * lost} not_booked_in until {no_expiry}")
+  }
+
+  for at, shipment in shipments {
+    Shipment { loads, to_come, promised, is_recorded } = shipment
+    for load in loads {
+      receipts.push(Receipt {
+        id: "",
+        order: "A",
+        line: 1,
+        delivery: "D{at}",
+        quantity: 100 * load,
+        unit: :each,
+      })
+    }
+
+    // A supplier that records a part of a delivery lists the rest under a new id.
+    line.ordered += loads.sum() + to_come
+    if is_recorded { line.delivered += loads.sum() }
+    line.deliveries.push(Delivery {
+      id: if is_recorded { "rest of D{at}" } else { "D{at}" },
+      quantity: if is_recorded { to_come } else { loads.sum() + to_come },
+      promised: promised.map(day => march(15 + day)),
+      expires: march(20 + at),
+    })
+
+    status: orders.Status = match promised {
+      none => :undated
+      some(day) => if day < 0 { :overdue(day) } else { :due(day) }
+    }
+
+    if to_come > 0 { expected.push("{100 * to_come} {status} until {5 + at}") }
+  }
+
+  incoming = combine(Records { ..only_gloves, receipts }, [line], period).supplies[0].incoming
+  expect incoming.map(part => "{part.units} {part.status} until {part.expires}").sorted()
+    == expected.sorted()
+}

@@ -8,7 +8,7 @@ spec fn is_rest_of_line(
   packs: Packs,
   today: Date,
 ) -> Bool {
-  order_line = counted_line(line, packs, today)
+  order_line = counted_line(line, own_receipts, packs, today)
   received = sum_of(own_receipts, packs)
   parts.sum(part => part.units) == max(max(order_line.ordered, order_line.delivered) - received, 0)
     and (every day: Size {
