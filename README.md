@@ -57,6 +57,7 @@ only when spelled exactly alike. Missing, null and empty all mean that there's n
   as delivered, up to its quantity, whether it's due, overdue or undated.
 - Anything beyond that quantity is matched by the line's total alone. So is a receipt that names no
   delivery, or one that its line doesn't list.
+- Different lines may share an id. The same id twice on one line is a bad record, with exit code 3.
 - A supplier who records part of a delivery has to list the rest under a new id. Otherwise the
   receipts for the first part come off the rest too.
 
@@ -73,6 +74,7 @@ refuses bad ones and doesn't panic is only tested.
 - Receipts are wanted for every order with an open line, and are read after the lots. Usage is wanted
   for the whole history, through yesterday.
 - Each order keeps all the receipts that were read for it, and they all name that order.
+- No line that's accepted has two deliveries with the same id.
 - A report is only made if every page that was asked for could be read, and each list came to its last
   page. The report is made of the lists that were read.
 - Only tested: the addresses that are called, that every page's records are kept and every order's

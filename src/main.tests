@@ -470,6 +470,30 @@ test "a receipt and a delivery that both have no id aren't a match" {
   with Peers = hundred_a_day(1000, [line], [receipt_of(no_id, 1000)]) { expect_all_clear() }
 }
 
+fn two_deliveries(id: Str?) -> Text {
+  line_of(200, 0, [delivery_of(id, 100, 2), delivery_of(id, 100, 5)])
+}
+
+test "the same id twice on a line is an error, whichever supply it's for" {
+  line = two_deliveries("D1").replace("GLV", each("GLV", "RETIRED"))
+  with Peers = hundred_a_day(5000, [line]) {
+    with_servers(() => {
+      stderr = "days-of-cover: can't read the supplier's orders: delivery D1 is listed twice on order PO-1 line 1\n"
+      expect run_command("") == CommandResult { exit_code: 3, stderr }
+    })
+  }
+}
+
+test "deliveries with no id, or with ids that only look alike, aren't repeats" {
+  line = each(
+    two_deliveries(none),
+    two_deliveries(""),
+    two_deliveries("").replace(`""`, "null"),
+    line_of(200, 0, [delivery_of("D1", 100, 2), delivery_of("d1", 100, 5)]),
+  )
+  with Peers = hundred_a_day(5000, [line]) { expect_all_clear() }
+}
+
 // ## The whole command against a model that follows single items
 
 type Code = gauze | tubing

@@ -1,4 +1,5 @@
 // The supplier's server, which lists the hospital's open order lines.
+import error
 import json { Json }
 import time { Date }
 import web
@@ -30,6 +31,31 @@ pub fn Delivery.has_id(self) -> Bool { @id is some(id) and not id.is_empty() }
 
 pub fn Line.label(self) -> Text { "order {@order} line {@line}" }
 
+// Returns an id that two of the line's deliveries share, if there is one.
+fn Line.repeated_id(self) -> Text? {
+  claim (result is none) == has_distinct_ids(@deliveries)
+
+  var seen = Set<Text?>()
+  for at, delivery in @deliveries {
+    invariant every id in seen {
+      any earlier in @deliveries[..at] { earlier.id == id }
+    }
+
+    if delivery.has_id() and seen.has(delivery.id) { return delivery.id }
+    seen.add(delivery.id)
+  }
+
+  none
+}
+
+spec fn has_distinct_ids(deliveries: [Delivery]) -> Bool {
+  every i, delivery in deliveries {
+    every other in deliveries[..i] {
+      delivery.id != other.id or delivery.id is none or delivery.id == ""
+    }
+  }
+}
+
 pub fn configured() -> web.Client {
   pages.with_retries(web.from_env(url: "SUPPLIER_URL", bearer: "SUPPLIER_TOKEN"))
 }
@@ -40,5 +66,17 @@ pub fn open_lines(api: web.Client) -> List<Line> {
     last pages.read_all<Line>(_, _, _) returned sent and sent == result
   }
 
-  pages.read_all<Line>(api, "/order-lines?status=open", line => line.label())
+  // A receipt would come off both of the deliveries that share an id.
+  claim if succeeds {
+    every line in result { has_distinct_ids(line.deliveries) }
+  }
+
+  lines = pages.read_all<Line>(api, "/order-lines?status=open", line => line.label())
+  for line in lines {
+    if line.repeated_id() is some(id) {
+      fail error.other("delivery {id} is listed twice on order {line.order} line {line.line}")
+    }
+  }
+
+  lines
 }
