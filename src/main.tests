@@ -494,6 +494,24 @@ test "deliveries with no id, or with ids that only look alike, aren't repeats" {
   with Peers = hundred_a_day(5000, [line]) { expect_all_clear() }
 }
 
+test "a storeroom that lists no items is an error, whatever the other lists hold" {
+  var servers = match each(0..5) {
+    0 => hundred_a_day(5000, [two_deliveries(none)])
+    1 => Servers { usage: [], lots: [], open_lines: [] }
+    2 => Servers { lots: [delivered_lot, delivered_lot] }
+    3 => Servers { receipts: [receipt, receipt] }
+    else => Servers { open_lines: [two_deliveries("D1")] }
+  }
+
+  servers.items.clear()
+  with Peers = take servers {
+    with_servers(() => {
+      stderr = "days-of-cover: the storeroom lists no items, so nothing was checked\n"
+      expect run_command("") == CommandResult { exit_code: 3, stderr }
+    })
+  }
+}
+
 // ## The whole command against a model that follows single items
 
 type Code = gauze | tubing
