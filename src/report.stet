@@ -9,6 +9,9 @@ import ./supplies { Inventory, Period }
 pub data Report { text: Text, has_shortage: Bool }
 
 pub fn make(inventory: Inventory, period: Period) -> Report {
+  // A report on nothing would read as an all-clear.
+  proved require inventory.supplies.size > 0
+
   // It's an all-clear just when the forecast has no short day.
   claim if forecast.play(inventory.supplies, 7 * period.weeks_ahead) returns played {
     result.has_shortage == any outcome in played {
