@@ -16,8 +16,8 @@ SPEC.md is a brief, so these were decided here. The owner should confirm them.
 - **Should a substitute's order be offered for chasing?** It isn't. So a shortage can say "none would
   help, so order more" while an overdue order of its substitute would cover it.
 - **Should a code that's in use, but isn't among the storeroom's items, fail the run?** It's only named
-  at the end, so the exit code can be 0 though its demand wasn't forecast, even if there are no items
-  at all. The other choice is exit code 3, and then one retired code would stop every report.
+  at the end, so the exit code can be 0 though its demand wasn't forecast. The other choice is exit
+  code 3, and then one retired code would stop every report.
 
 ## Rules that must always hold
 1. A delivery that I've already received is never counted again as incoming. If I've booked it in under
@@ -28,7 +28,8 @@ SPEC.md is a brief, so these were decided here. The owner should confirm them.
 4. No unit is used twice, and the lots that expire first are used first.
 5. Lending a substitute never leaves that item short for its own needs.
 6. Every unit of demand that nothing covers shows up in a shortage, counted in single items.
-7. If a server fails or sends something unreadable, I get an error, and never an all-clear.
+7. If a server fails or sends something unreadable, or the storeroom lists no items, I get an error,
+   and never an all-clear.
 
 ## Other rules
 - Today is the machine's local date, or that of `TZ`. All of today's demand is taken to be still ahead.

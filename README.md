@@ -27,7 +27,7 @@ Quantities are printed in single items. `--weeks` says how far to look ahead (6 
 | 0 | Nothing runs short |
 | 1 | Something runs short |
 | 2 | An option or a setting is wrong |
-| 3 | A server failed or sent bad data, so there's no report |
+| 3 | A server failed or sent bad data, or the storeroom lists no items, so there's no report |
 | 4 | The report couldn't be written |
 
 ## What the servers send
@@ -76,7 +76,7 @@ refuses bad ones and doesn't panic is only tested.
 - Each order keeps all the receipts that were read for it, and they all name that order.
 - No line that's accepted has two deliveries with the same id.
 - A report is only made if every page that was asked for could be read, and each list came to its last
-  page. The report is made of the lists that were read.
+  page. The report is made of the lists that were read, and has at least one supply.
 - Only tested: the addresses that are called, that every page's records are kept and every order's
   receipts joined, and that an error exits with 3. Nothing can check that a server's lists are true.
 

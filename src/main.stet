@@ -24,7 +24,7 @@ type Failure = bad_setting(Text) | bad_data(Text) | write_failed(Text)
 
 fn forecast_report(options: Options) -> Report {
   // Receipts are asked for on every order that has an open line.
-  claim before storeroom.read(_, _, _, asked) {
+  claim before storeroom.read(_, _, _, _, asked) {
     any supplier.open_lines(_) returned open {
       every line in open { asked.has(line.order) }
     }
@@ -34,7 +34,7 @@ fn forecast_report(options: Options) -> Report {
   claim before supplies.combine(_, _, span) {
     span.weeks_back == options.history
       and span.weeks_ahead == options.weeks
-      and any storeroom.read(_, from, to, _) returned _ {
+      and any storeroom.read(_, _, from, to, _) returned _ {
         time.days_between(from, span.today) == 7 * options.history
           and time.days_between(to, span.today) == 1
       }
@@ -43,6 +43,7 @@ fn forecast_report(options: Options) -> Report {
   // The report is made of just what the two servers sent, and never after either has failed.
   claim before supplies.combine(held, open, _) {
     (last storeroom.read returned sent and sent == held)
+      and (last storeroom.read_items returned stocked and stocked == held.items)
       and (last supplier.open_lines returned listed and listed == open)
   }
 
@@ -60,13 +61,22 @@ fn forecast_report(options: Options) -> Report {
   today = local_zone.to_local(Clock.now()).date
   period = Period { today, weeks_back: options.history, weeks_ahead: options.weeks }
 
+  // The items come first, so that a fault in another list can't hide that there are none.
+  items = storeroom.read_items(storeroom_api) catch e {
+    fail Failure.bad_data("can't read the storeroom's records: {e.operator_message()}")
+  }
+
+  if items.is_empty() {
+    fail Failure.bad_data("the storeroom lists no items, so nothing was checked")
+  }
+
   lines = supplier.open_lines(supplier_api) catch e {
     fail Failure.bad_data("can't read the supplier's orders: {e.operator_message()}")
   }
 
   open_orders = Set.of(lines.map(line => copy line.order)).keys()
   (first, last) = (period.date_of(-7 * options.history), period.date_of(-1))
-  records = storeroom.read(storeroom_api, first, last, open_orders) catch e {
+  records = storeroom.read(storeroom_api, items, first, last, open_orders) catch e {
     fail Failure.bad_data("can't read the storeroom's records: {e.operator_message()}")
   }
 

@@ -277,7 +277,7 @@ test "a list that's refused or unreadable is an error" {
 }
 
 test "one refused call is an error, whichever page or order it's for" {
-  // At a record to a page, there are 3 calls for lines, 1 for items, 2 for usage, 2 for lots and 3
+  // At a record to a page, there is 1 call for items, 3 for lines, 2 for usage, 2 for lots and 3
   // for receipts.
   calls_until_refusal = each(0..=11)
   with Peers = early_deliveries(3, 1, calls_until_refusal) {

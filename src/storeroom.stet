@@ -41,8 +41,24 @@ pub fn configured() -> web.Client {
   pages.with_retries(web.from_env(url: "STOREROOM_URL", bearer: "STOREROOM_TOKEN"))
 }
 
-// Reads the usage from `first` through `last`, and the receipts against `orders`.
-pub fn read(api: web.Client, first: Date, last: Date, orders: [Text]) -> Records {
+pub fn read_items(api: web.Client) -> List<Item> {
+  claim if succeeds { last pages.read_all<Item> returned sent and sent == result }
+
+  claim if succeeds { has_unique_codes(result) }
+  claim if succeeds { pages.read_all never failed }
+
+  pages.read_all<Item>(api, "/items", item => "item {item.code}")
+}
+
+// Reads what goes with `items`: the lots, the usage from `first` through `last`, and the receipts
+// against `orders`.
+pub fn read(
+  api: web.Client,
+  take items: List<Item>,
+  first: Date,
+  last: Date,
+  orders: [Text],
+) -> Records {
   // A delivery may be booked in between two calls. If receipts came first, it would be among the
   // lots and still seem to be incoming.
   claim before read_receipts(_, _) { read_lots returned _ }
@@ -51,10 +67,7 @@ pub fn read(api: web.Client, first: Date, last: Date, orders: [Text]) -> Records
   claim before read_receipts(_, asked) { asked == orders }
 
   // Each list is passed on as it was read.
-  claim if succeeds {
-    last pages.read_all<Item> returned sent and sent == result.items
-  }
-
+  claim if succeeds { result.items == old items }
   claim if succeeds {
     last pages.read_all<Use> returned sent and sent == result.usage
   }
@@ -65,10 +78,8 @@ pub fn read(api: web.Client, first: Date, last: Date, orders: [Text]) -> Records
 
   claim if succeeds { last read_receipts returned sent and sent == result.receipts }
 
-  claim if succeeds { has_unique_codes(result.items) }
   claim if succeeds { pages.read_all never failed }
 
-  items = pages.read_all<Item>(api, "/items", item => "item {item.code}")
   usage = pages.read_all<Use>(api, "/usage?from={first}&to={last}", used => "usage {used.id}")
   lots = read_lots(api)
   receipts = read_receipts(api, orders)

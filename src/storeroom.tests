@@ -7,6 +7,7 @@ test "the storeroom is asked for the usage of the given days, and for receipts l
   with Http = edit http {
     records = read(
       api,
+      read_items(api),
       Date { year: 2027, month: 2, day: 1 },
       Date { year: 2027, month: 2, day: 28 },
       ["PO/1"],
