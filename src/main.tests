@@ -512,6 +512,20 @@ test "a storeroom that lists no items is an error, whatever the other lists hold
   }
 }
 
+test "a part that may have come already is chased before one that's promised for later" {
+  lines: List<Text> = [
+    line_of(1000, 0, [delivery_of(none, 500, -3), delivery_of(none, 500, 8)]),
+    line_of(500, 0, [delivery_of(none, 500, 50)], order: "PO-2"),
+  ]
+  with Peers = hundred_a_day(500, lines, [receipt_of(none, 500)]) {
+    expect_short_from(
+      5,
+      "3,700",
+      "PO-1 line 1: 500 promised for 2027-03-09, but may have come already",
+    )
+  }
+}
+
 // ## The whole command against a model that follows single items
 
 type Code = gauze | tubing

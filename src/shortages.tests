@@ -32,6 +32,27 @@ test "of orders that would cover it all, the nearest is chased" {
   }
 }
 
+test "of two parts that would help equally, the earlier is chased, whatever their kinds" {
+  nearest_first: List<orders.Status> = [
+    :not_booked_in,
+    :overdue(-2),
+    :overdue(-1),
+    :maybe_received(0),
+    :due(6),
+    :maybe_received(7),
+    :due(8),
+    :maybe_received(9),
+    :undated,
+  ]
+  for at, nearer in nearest_first {
+    for later in nearest_first[at + 1..] {
+      pair = [part(50, nearer), part(50, later)]
+      expect shortage.worth_chasing(missing, pair) == pair[0]
+      expect shortage.worth_chasing(missing, pair.reversed()) == pair[0]
+    }
+  }
+}
+
 test "an order that's already counted, or would have expired, isn't chased" {
   expired = Incoming { ..part(50, :overdue(-1)), expires: 2 }
   expect shortage.worth_chasing(missing, [
