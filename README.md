@@ -93,6 +93,7 @@ refuses bad ones and doesn't panic is only tested.
 - What's due by each day is exactly what was promised from today to then, less unrecorded receipts and
   any excess over the order that overdue promises don't explain. No delivery is larger, or keeps longer,
   than promised. How much sooner one is taken to expire after an unrecorded receipt is only tested.
+- A part that's overdue, or may have come already, has the expiry of a promise for its date.
 
 **The forecast,** for the demand that it's given
 - All that's covered comes from a lot or a due delivery that has arrived and hasn't expired, earliest

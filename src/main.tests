@@ -526,6 +526,13 @@ test "a part that may have come already is chased before one that's promised for
   }
 }
 
+test "a part that may have come already isn't chased if it expires before the shortage" {
+  line = line_of(1000, 0, [delivery_of(none, 500, -3), delivery_of(none, 500, 8, expires: 12)])
+  with Peers = hundred_a_day(1500, [line], [receipt_of(none, 500)]) {
+    expect_short_from(15, "2,700", "none would help, so order more")
+  }
+}
+
 // ## The whole command against a model that follows single items
 
 type Code = gauze | tubing

@@ -46,6 +46,15 @@ spec fn is_as_promised(part: Incoming, promises: [Promise]) -> Bool {
   }
 }
 
+spec fn has_its_expiry(part: Incoming, promises: [Promise]) -> Bool {
+  match part.status {
+    :overdue(day) | :maybe_received(day) => any promise in promises {
+      promise.date == day and promise.expires == part.expires
+    }
+    :not_booked_in | :due(_) | :undated => true
+  }
+}
+
 pub spec fn due_by(parts: [Incoming], last: Int) -> Int {
   parts.sum(part => if part.status is :due(day) and day <= last { part.units } else { 0 })
 }
@@ -145,6 +154,9 @@ pub fn OrderLine.outstanding(self, received: Units) -> List<Incoming> {
 
   // Units are only due on a day that the supplier promised, and that hasn't passed.
   claim every part in result { is_as_promised(part, @promises) }
+
+  // A part that's overdue or in doubt expires as promised, so it isn't chased once it's useless.
+  claim every part in result { has_its_expiry(part, @promises) }
 
   // Exactly this much is overdue, and this much due by each day.
   claim overdue(result) == max(promised_by(@promises, -1) - stale, 0)
