@@ -114,4 +114,4 @@ The forecast is also tested against a model that follows single items. So is the
 no substitutes, on fake servers that send only what's asked for. Other tests make those servers fail.
 The order to chase is tested by replaying the forecast with each order in time.
 test/run.py forecasts 2,000 supplies for a year, with half of them borrowing daily, which takes under
-ten seconds.
+ten seconds. It also matches receipts to 250,000 deliveries on one line.

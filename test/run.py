@@ -1,6 +1,6 @@
 #!/usr/bin/env python3
 # Runs the built program, $PROGRAM, against a real HTTP server that stands in for both services:
-# once on a small storeroom, and once on a large one for a whole year.
+# on a small storeroom, on a large one for a whole year, and on a line with very many deliveries.
 import datetime
 import http.server
 import json
@@ -140,5 +140,34 @@ def large_storeroom(pairs=1000):
     assert all(row[:3] == [day(136), day(363), "136"] and row[5] == "2,280" for row in shortages)
 
 
+# The line nearly fills a page of 16 MiB. Each delivery but the last is booked in under its id, and the
+# supplier calls as many delivered that never came.
+def long_order_line(count=250_000):
+    lists["/items"] = [{"code": "GLV", "name": "Gloves"}]
+    lists["/usage"] = daily_usage("GLV", 1)
+    lists["/lots"] = []
+    deliveries = [{"id": f"D{n}", "quantity": 1, "promised": day(0)} for n in range(count)]
+    lists["/order-lines"] = [
+        {
+            "order": "PO-1", "line": 1, "item": "GLV", "unit": "each", "ordered": 2 * count,
+            "delivered": count, "deliveries": deliveries,
+        }
+    ]
+    lists["/receipts"] = {
+        "PO-1": [
+            {"id": str(n), "order": "PO-1", "line": 1, "delivery": f"D{n}", "quantity": 1, "unit": "each"}
+            for n in range(count - 1)
+        ]
+    }
+
+    started = time.monotonic()
+    text = report()
+    print(f"{count} deliveries on a line took {time.monotonic() - started:.1f} s")
+    assert " ".join(text.splitlines()[-1].split()) == (
+        f"{day(1)} {day(41)} 1 GLV Gloves 41 PO-1 line 1: {count:,} said to be delivered, but not booked in"
+    )
+
+
 small_storeroom()
 large_storeroom()
+long_order_line()
