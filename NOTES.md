@@ -9,8 +9,8 @@
 
 ## Rules that must always hold
 1. A delivery that I've already received is never counted again as incoming. If I've booked it in under
-   an id that its line lists, that holds however far the supplier's records lag. README.md gives the
-   limit for receipts that are matched by total, and that guess isn't to be sharpened.
+   an id that its line lists, that holds up to the listed quantity, however far the supplier's records
+   lag. README.md gives the limit for what's matched by total, and that guess isn't to be sharpened.
 2. Expired stock never covers demand.
 3. An order without a promised date never covers demand, and a promised one doesn't before its date.
 4. No unit is used twice, and the lots that expire first are used first.

@@ -82,9 +82,9 @@ refuses bad ones and doesn't panic is only tested.
 
 **Stock and orders**
 - Each supply has just its own lots, with their expiry dates, counted by its own pack sizes.
-- What's booked in under the id of a delivery that its line still lists is never counted on again,
-  whatever the supplier calls delivered. Up to that delivery's quantity, it moves from the promise to
-  what's delivered, and nothing else does. The next three points hold of the line after that move.
+- Up to a listed delivery's quantity, what's booked in under its id is never counted on again,
+  whatever the supplier calls delivered. Just that much moves from the promise to what's delivered. The
+  next three points hold of the line after that move.
 - Each order line has all of its own receipts taken off, and no others. What's still to come is what
   was ordered (or sent, if that's more) less those.
 - Whichever promises an unrecorded receipt was for, no more is counted on than is still to come, by any
