@@ -1,23 +1,25 @@
 # Notes
 
 ## Open questions
-- **Should a supplier who records part of a delivery also say which id the rest came from?** Say that
-  1,000 are called delivered but never came, and all 4,000 of D2 are booked in as D2. The supplier then
-  records 2,000 of them, and lists the rest as D3. My receipt now names no listed delivery, so it's
-  matched by total, and 1,000 of D3 are counted on again until the supplier catches up. That falls short
-  of rule 1, but the records look just like those of a D3 that really has 1,000 to come.
+None.
 
 ## Rules that must always hold
 1. A delivery that I've already received is never counted again as incoming. If I've booked it in under
    an id that its line lists, that holds up to the listed quantity, however far the supplier's records
-   lag. README.md gives the limit for what's matched by total, and that guess isn't to be sharpened.
+   lag. README.md gives the limits for what's matched by total, and that guess isn't to be sharpened.
 2. Expired stock never covers demand.
 3. An order without a promised date never covers demand, and a promised one doesn't before its date.
+   The plan only counts on either sooner where it tells me to chase it.
 4. No unit is used twice, and the lots that expire first are used first.
 5. Lending a substitute never leaves that item short for its own needs.
 6. Every unit of demand that nothing covers shows up in a shortage, counted in single items.
 7. If a server fails or sends something unreadable, or the storeroom lists no items, I get an error,
    and never an all-clear.
+8. If everything in the plan arrives on its "Needed by" date, and the other due deliveries come as
+   promised, no supply runs short or has to borrow.
+9. The plan counts no delivery twice, and no new order is too large: with one pack fewer, or one item if
+   there are no packs, that supply's own stock would fall short.
+10. `--plan` changes neither the report above the plan nor the exit code.
 
 ## Other rules
 - Today is the machine's local date, or that of `TZ`. All of today's demand is taken to be still ahead.
@@ -42,18 +44,21 @@
   show an earlier shortage for the borrower.
 - When supplies compete for a substitute, the earlier day gets it, and then the lower code. This doesn't
   search for the sharing that would leave the least unmet.
-- The order to chase is the supply's own undelivered part that would cover most of the shortage before
-  it expires. Ties go to one that isn't booked in, then the earliest date, then one with no date. A part
-  that's already used up by the shortage's last day, or expires before its first, is never named.
+- The report's order to chase is the supply's own undelivered part that would cover most of the shortage
+  before it expires. Ties go to one that isn't booked in, then the earliest date, then one with no date.
+  A part that's already used up by the shortage's last day, or expires before its first, is never named.
 - Only a supply's own orders are offered for chasing. So a shortage can say "none would help, so order
   more" while an overdue order of its substitute would cover it.
 - A line's undated units are one part, except that each delivery with an expiry is a part of its own.
+- The plan takes a part that isn't booked in to outlast the forecast, since no record gives its expiry.
+- The plan doesn't count on a part that "may have come already", so it may buy what then comes after all.
 - Supplies with no recent usage, and codes that aren't among the storeroom's items, are named at the end
   of the report. Such a code doesn't change the exit code, since one retired code mustn't stop every
   report.
 - The servers' APIs are the ones that README.md defines.
 - One bad record stops the whole report: a repeated id, an id that isn't text, a negative quantity, a
-  pack of unknown size, more than a trillion items, or a receipt that doesn't name exactly the order that
-  was asked for. A delivery id that's repeated on a line does so even if the line's code isn't an item.
+  pack of unknown size, more than a trillion items, a lead time that isn't a whole number from 0 to 365,
+  or a receipt that doesn't name exactly the order that was asked for. A delivery id that's repeated on a
+  line does so even if the line's code isn't an item.
 - A call is tried up to three times, for 10 seconds each. A page can be up to 16 MiB. A list that
   goes on after 1,000 empty pages in a row is refused.

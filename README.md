@@ -66,6 +66,11 @@ is matched by total. If a delivery comes early, while an earlier one that the su
 isn't booked in, it's taken for that earlier one and still counted on. And a receipt that the supplier
 hasn't recorded comes off the coming promises, even if it was for an overdue one.
 
+**A supplier needn't say which id the rest of a delivery came from,** so a false all-clear is possible
+with ids too. Say that 1,000 are called delivered but never came, and all 4,000 of D2 are booked in as
+D2. The supplier then records 2,000 of them, and lists the rest as D3. The receipt now names no listed
+delivery, so it's matched by total, and 1,000 of D3 are counted on again until the supplier catches up.
+
 ## What's proved, and what's tested
 These are proved for every input on which the program carries on. That it accepts good records,
 refuses bad ones and doesn't panic is only tested.
