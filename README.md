@@ -36,7 +36,7 @@ and the next page is asked for with `after=cursor`. The last page has no `next`.
 
 | Server | Path | A record's fields (`?` may be missing or null) |
 |-|-|-|
-| Storeroom | `/items` | `code`, `name`, `per_box?`, `per_case?`, `substitutes?` (codes, preferred first) |
+| Storeroom | `/items` | `code`, `name`, `per_box?`, `per_case?`, `substitutes?` (codes, preferred first), `lead_days?` |
 | Storeroom | `/lots` | `id`, `item`, `quantity` (what's left now), `unit`, `expires?` |
 | Storeroom | `/usage?from=DATE&to=DATE` | `id`, `item`, `quantity`, `unit`, `date`. Both dates are included |
 | Storeroom | `/receipts?order=ORDER` | `id`, `order`, `line`, `delivery?`, `quantity`, `unit` |
@@ -44,6 +44,7 @@ and the next page is asked for with `after=cursor`. The last page has no `next`.
 
 - `unit` is `each`, `box` or `case`, and `per_box` and `per_case` both count single items. Quantities
   and `line` are whole numbers, dates look like `2027-01-07`, and `item` is the storeroom's code.
+- `lead_days` is the calendar days that a new order takes to come, a whole number from 0 to 365.
 - `deliveries` lists what the supplier doesn't yet count in `delivered`, each as `id?`, `quantity`,
   `promised?` and `expires?`, in the line's unit.
 - The storeroom has to list a receipt as soon as it lists the lot that came with it, under the

@@ -1,9 +1,9 @@
 // Plays the coming days forward, to find what each supply lacks on each of them.
-import ./orders { Incoming }
+import ./orders { Incoming, LeadDays }
 import ./shelf {
   Batch, Day, Shelf, after_draw, can_spare, is_draw, on_hand, shortfalls, usable_between,
 }
-import ./units { Units }
+import ./units { Packs, Units }
 
 part proofs/forecast
 
@@ -14,6 +14,8 @@ pub data Supply {
   lots: List<Batch> = [],
   incoming: List<Incoming> = [],
   substitutes: List<Size> = [],  // positions in the list of supplies, with the preferred one first
+  packs: Packs = Packs {},
+  lead_days: LeadDays? = none,
 }
 
 pub data Loan { day: Day, lender: Size, units: Units }

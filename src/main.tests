@@ -308,6 +308,26 @@ test "an impossible lot is an error" {
   }
 }
 
+fn with_lead_time(item: Str, days: Str) -> Text { item.replace("}", ",\"lead_days\":{days}}") }
+
+test "a lead time doesn't change the report" {
+  with Peers = Servers { items: [with_lead_time(gloves, each("0", "365", "null"))] } {
+    with_servers(() => {
+      expect run_command(two_weeks) == CommandResult { exit_code: 1, stdout: before_delivery }
+    })
+  }
+}
+
+test "a lead time that isn't a whole number from 0 to 365 is an error" {
+  days = each("-1", "366", "1.5", `"7"`, `""`, "true", "[7]")
+  with Peers = Servers { items: [with_lead_time(gloves, days)] } {
+    with_servers(() => {
+      result = run_command("")
+      expect result.exit_code == 3 and result.stdout == "" and result.stderr.contains("lead_days")
+    })
+  }
+}
+
 test "a record that's listed again is an error, even if it has changed" {
   with Peers = match each(0..4) {
     0 => Servers { items: [gloves, gloves.replace("Gloves", "Mitts")] }

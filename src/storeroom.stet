@@ -4,6 +4,7 @@ import json { Json }
 import tasks
 import time { Date }
 import web
+import ./orders { LeadDays }
 import ./pages
 import ./units { PackSize, Packs, Unit, Units }
 
@@ -13,6 +14,7 @@ pub data Item is Json {
   per_box: PackSize? = none,
   per_case: PackSize? = none,
   substitutes: List<Text> = [],
+  lead_days: LeadDays? = none,
 }
 
 pub data Lot is Json { id: Text, item: Text, quantity: Units, unit: Unit, expires: Date? = none }

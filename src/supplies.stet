@@ -211,6 +211,8 @@ pub fn combine(records: Records, lines: [Line], period: Period) -> Inventory {
     every item in records.items {
       any supply in result.supplies {
         supply.code == item.code
+          and supply.packs == packs_of(item)
+          and supply.lead_days == item.lead_days
           and are_lots_of(item, supply.lots, records.lots, period.today)
           and is_incoming_of(item, supply.incoming, lines, records.receipts, period.today)
           and (every at in supply.substitutes {
@@ -245,6 +247,8 @@ pub fn combine(records: Records, lines: [Line], period: Period) -> Inventory {
     invariant is_index_of(items, catalog.positions) and supplies.size == at
     invariant every done, supply in supplies {
       supply.code == items[done].code
+        and supply.packs == packs_of(items[done])
+        and supply.lead_days == items[done].lead_days
         and supply.lots == lots[done]
         and supply.incoming == incoming[done]
         and (every other in supply.substitutes {
@@ -262,6 +266,8 @@ pub fn combine(records: Records, lines: [Line], period: Period) -> Inventory {
       lots: lots[at],
       incoming: incoming[at],
       substitutes: catalog.find_all(item.substitutes),
+      packs: item.packs(),
+      lead_days: item.lead_days,
     })
   }
 

@@ -32,6 +32,16 @@ test "lots and usage are counted in single items and days from today" {
   expect gloves.needs == [0, 300, 0, 0, 0, 0, 0]
 }
 
+test "each supply keeps its own pack sizes and lead time" {
+  items: List<Item> = [
+    Item { code: "B", name: "", per_box: 50, lead_days: 7 },
+    Item { code: "A", name: "", per_case: 20 },
+  ]
+  all = combine(Records { ..only_gloves, items }, [], period).supplies
+  expect all[0].packs == Packs { per_case: 20 } and all[0].lead_days is none
+  expect all[1].packs == Packs { per_box: 50 } and all[1].lead_days == 7
+}
+
 test "receipts come off their own order line, whatever their unit" {
   records = Records {
     ..only_gloves,
