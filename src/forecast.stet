@@ -146,6 +146,13 @@ pub fn play(supplies: [Supply], days: Size) -> List<Outcome> {
   outcomes
 }
 
+// Returns what the supply's own lots and due deliveries leave unmet on each day.
+pub fn Supply.short_alone(self) -> List<Units> {
+  var stock = @shelf(), short = List<Units>()
+  for day, need in @needs { short.push(need - stock.draw(day, need)) }
+  short
+}
+
 fn Supply.shelf(self) -> Shelf {
   claim result.batches == stock_of(self)
 

@@ -35,4 +35,11 @@ pub fn Packs.singles(self, quantity: Units, unit: Unit) -> Units {
   Units.of(product) else fail CountError.too_many
 }
 
+// Returns the unit that a new order is made in, and how many single items that holds.
+pub fn Packs.for_ordering(self) -> (Unit, PackSize) {
+  if @per_case is some(size) { return (:case, size) }
+  if @per_box is some(size) { return (:box, size) }
+  (:each, 1)
+}
+
 pub fn add(a: Units, b: Units) -> Units { Units.of(a + b) else fail CountError.too_many }
