@@ -24,6 +24,15 @@ pub type Status =
   | due(Day)
   | undated
 
+// This is least for the part that should be nearest to arriving.
+pub fn distance(status: Status) -> Int {
+  match status {
+    :not_booked_in => Int.min_value()
+    :overdue(day) | :maybe_received(day) | :due(day) => day
+    :undated => Int.max_value()
+  }
+}
+
 // A part of an order line that the storeroom hasn't received.
 pub data Incoming { order: Text, line: Int, units: Units, status: Status, expires: Day = no_expiry }
 

@@ -81,7 +81,7 @@ pub fn find(needs: [Units], short: [Units]) -> List<Shortage> {
 pub fn Shortage.worth_chasing(self, short: [Units], incoming: [Incoming]) -> Incoming? {
   incoming
     .filter(part => @covered_by(part, short) > 0)
-    .min_by(part => (-@covered_by(part, short), distance(part.status)))
+    .min_by(part => (-@covered_by(part, short), orders.distance(part.status)))
 }
 
 fn Shortage.covered_by(self, part: Incoming, short: [Units]) -> Int {
@@ -93,12 +93,4 @@ fn Shortage.covered_by(self, part: Incoming, short: [Units]) -> Int {
 fn Shortage.missing_between(self, from: Day, through: Day, short: [Units]) -> Int {
   (first, last) = (max(from, @first), min(through, @last))
   if first <= last { short[first..last + 1].sum() } else { 0 }
-}
-
-fn distance(status: orders.Status) -> Int {
-  match status {
-    :not_booked_in => Int.min_value()
-    :overdue(day) | :maybe_received(day) | :due(day) => day
-    :undated => Int.max_value()
-  }
 }
