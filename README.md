@@ -30,6 +30,33 @@ Quantities are printed in single items. `--weeks` says how far to look ahead (6 
 | 3 | A server failed or sent bad data, or the storeroom lists no items, so there's no report |
 | 4 | The report couldn't be written |
 
+## The plan
+`--plan` prints the usual report, a blank line, and then what to chase, what to order, and by when. It
+doesn't change the exit code. With nothing to do, the plan is the line "Nothing to chase or order."
+
+```text
+Needed by   Supply           If nothing is done     To do
+2027-01-12  GLV-M Gloves, M  short from 2027-01-12  Chase PO-1 line 1: 1,000 overdue since 2027-01-04
+2027-01-22  GLV-M Gloves, M  short from 2027-01-12  Order 3 cases (3,000 items) by 2027-01-15
+2027-01-25  IV-1 IV tubing   substitutes cover it   Order 1 box (50 items)
+```
+
+Each supply is planned from its own stock, so the plan neither counts on a loan nor buys for one.
+
+- On each day that would fall short, it chases whole parts until that day is met. A part has to be
+  unexpired, not already due by then, and not one that "may have come already". It keeps its expiry.
+- It prefers a part that isn't booked in, then the earliest promised date, then one with no date. Of
+  equals, it takes the first to expire, then the first that the supplier lists. So it may not begin with
+  the order that the report names.
+- When no part can be taken, it makes one new order for all that's still lacking, rounded up to whole
+  cases, or else boxes, or else in single items.
+- If the item has `lead_days`, the order says by when to place it, or "today, as a rush" if that has
+  passed.
+
+**New stock is taken to outlast the forecast,** and so is a part that isn't booked in. If it expires
+sooner, the supply may still run short. The plan also takes its parts from the report, so it shares the
+limits on matching receipts that are given below.
+
 ## What the servers send
 Each call is a GET with that server's bearer token. The answer is `{"records": […], "next": "cursor"}`,
 and the next page is asked for with `after=cursor`. The last page has no `next`.

@@ -1,4 +1,4 @@
-// days-of-cover [--weeks N] [--history N]
+// days-of-cover [--weeks N] [--history N] [--plan]
 //
 // Reads the storeroom's and the supplier's servers, and prints the shortages of the coming weeks.
 import cli
@@ -17,6 +17,7 @@ import ./supplies { BadRecord, Period }
 data Options is cli.Cli {
   weeks: Weeks = 6,    // look N weeks ahead
   history: Weeks = 4,  // average the usage of the last N weeks
+  plan: Bool,          // also list what to chase and what to order, and by when
 }
 
 // Each case holds the message for the user.
@@ -47,8 +48,8 @@ fn forecast_report(options: Options) -> Report {
       and (last supplier.open_lines returned listed and listed == open)
   }
 
-  claim before report.make(made_of, _) {
-    last supplies.combine returned combined and combined == made_of
+  claim before report.make(made_of, _, with_plan) {
+    with_plan == options.plan and last supplies.combine returned combined and combined == made_of
   }
 
   claim if succeeds { last report.make returned made and made == result }
@@ -84,7 +85,7 @@ fn forecast_report(options: Options) -> Report {
     fail Failure.bad_data(explain(bad))
   }
 
-  report.make(inventory, period)
+  report.make(inventory, period, options.plan)
 }
 
 fn explain(bad: BadRecord) -> Text {

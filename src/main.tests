@@ -320,9 +320,10 @@ test "a lead time doesn't change the report" {
 
 test "a lead time that isn't a whole number from 0 to 365 is an error" {
   days = each("-1", "366", "1.5", `"7"`, `""`, "true", "[7]")
+  arguments = each("", "--plan")
   with Peers = Servers { items: [with_lead_time(gloves, days)] } {
     with_servers(() => {
-      result = run_command("")
+      result = run_command(arguments)
       expect result.exit_code == 3 and result.stdout == "" and result.stderr.contains("lead_days")
     })
   }
@@ -550,6 +551,145 @@ test "a part that may have come already isn't chased if it expires before the sh
   line = line_of(1000, 0, [delivery_of(none, 500, -3), delivery_of(none, 500, 8, expires: 12)])
   with Peers = hundred_a_day(1500, [line], [receipt_of(none, 500)]) {
     expect_short_from(15, "2,700", "none would help, so order more")
+  }
+}
+
+// ## The plan
+
+const large_cases = `{"code":"GLV","name":"Gloves","per_box":100,"per_case":1000}`
+
+fn Servers.with_item(take self, item: Str) -> Servers {
+  @items = [item]
+  self
+}
+
+fn order_of(order: Str, count: Int, promised: Int?, expires: Int? = none) -> Text {
+  line_of(count, 0, [delivery_of(none, count, promised, expires)], order)
+}
+
+fn plan_row(day: Int, short_from: Int?, to_do: Str, code: Str = "GLV") -> Text {
+  outlook = short_from.map(first => "short from {date_text(first)}") else "substitutes cover it"
+  "{date_text(day)} {code} Gloves {outlook} {to_do}"
+}
+
+// Expects the usual report and exit code, a blank line, and then a table of `rows`.
+fn expect_plan(exit_code: Int, rows: [Text]) {
+  with_servers(() => {
+    (usual, planned) = (run_command(""), run_command("--plan"))
+    expect usual.exit_code == exit_code and planned.exit_code == exit_code
+    expect planned.stdout.starts_with("{usual.stdout}\nNeeded by ")
+    printed = planned.stdout[usual.stdout.size..].lines()
+    expect printed[2..].map(row => row.words().list().join(" ")) == rows
+  })
+}
+
+test "the plan chases what's overdue, then what's promised, then what's undated, and then orders" {
+  lines = [order_of("PO-1", 1000, -3), order_of("PO-2", 1000, none), order_of("PO-3", 1100, 60)]
+  with Peers = hundred_a_day(500, lines).with_item(with_lead_time(large_cases, "7")) {
+    expect_short_from(5, "3,700", "PO-3 line 1: 1,100 promised for {date_text(60)}")
+    expect_plan(1, [
+      plan_row(5, 5, "Chase PO-1 line 1: 1,000 overdue since {date_text(-3)}"),
+      plan_row(15, 5, "Chase PO-3 line 1: 1,100 promised for {date_text(60)}"),
+      plan_row(26, 5, "Chase PO-2 line 1: 1,000 with no promised date"),
+      plan_row(36, 5, "Order 1 case (1,000 items) by {date_text(29)}"),
+    ])
+  }
+}
+
+test "the plan orders in cases, or else boxes, or else single items" {
+  (item, size) = each(
+    (large_cases, "3 cases (3,000 items)"),
+    (`{"code":"GLV","name":"Gloves","per_box":100}`, "27 boxes (2,700 items)"),
+    (`{"code":"GLV","name":"Gloves"}`, "2,650 items"),
+  )
+  with Peers = hundred_a_day(550, [order_of("PO-1", 1000, 10)]).with_item(item) {
+    expect_plan(1, [
+      plan_row(5, 5, "Chase PO-1 line 1: 1,000 promised for {date_text(10)}"),
+      plan_row(15, 5, "Order {size}"),
+    ])
+  }
+}
+
+test "a chased part keeps its expiry, and an order that's already late is a rush" {
+  (lead_days, ending) = each(("8", "by 2027-03-01"), ("9", "today, as a rush"))
+  item = with_lead_time(large_cases, lead_days)
+  lines = [order_of("PO-1", 1000, -3, expires: 4), order_of("PO-2", 1000, none, expires: 7)]
+  with Peers = hundred_a_day(2000, lines, expires: 4).with_item(item) {
+    expect_plan(1, [
+      plan_row(5, 5, "Chase PO-2 line 1: 1,000 with no promised date"),
+      plan_row(8, 5, "Order 4 cases (4,000 items) {ending}"),
+    ])
+  }
+}
+
+test "the plan first chases what isn't booked in, and never what may have come already" {
+  lines: List<Text> = [
+    line_of(1000, 0, [delivery_of(none, 500, -3), delivery_of(none, 500, 8)]),
+    order_of("PO-2", 500, 50),
+    line_of(700, 700, [], order: "PO-3"),
+  ]
+  with Peers = hundred_a_day(500, lines, [receipt_of(none, 500)]).with_item(large_cases) {
+    expect_plan(1, [
+      plan_row(5, 5, "Chase PO-3 line 1: 700 said to be delivered, but not booked in"),
+      plan_row(12, 5, "Chase PO-2 line 1: 500 promised for {date_text(50)}"),
+      plan_row(17, 5, "Order 3 cases (3,000 items)"),
+    ])
+  }
+}
+
+// The gloves' substitute is L, which has the same packs and usage. The open lines are for L.
+fn gloves_and_substitute(stock: Int, substitute_stock: Int, open_lines: [Text]) -> Servers {
+  var servers = hundred_a_day(stock, open_lines.map(line => line.replace("GLV", "L")))
+  servers.items = [
+    large_cases.replace("GLV", "L"),
+    large_cases.replace("}", `,"substitutes":["L"]}`),
+  ]
+  servers.lots.push(object("'id':'l2','item':'L',{amount(substitute_stock, :each)}"))
+  servers.usage.append(servers.usage.map(used => used.replace("GLV", "L").replace(`:"u`, `:"L`)))
+  servers
+}
+
+test "the plan doesn't count on a loan" {
+  with Peers = gloves_and_substitute(300, 10_000, []) {
+    expect_plan(0, [plan_row(3, none, "Order 4 cases (4,000 items)")])
+  }
+
+  with Peers = gloves_and_substitute(300, 5200, []) {
+    expect_plan(1, [plan_row(3, 13, "Order 4 cases (4,000 items)")])
+  }
+}
+
+test "the plan doesn't buy for a loan" {
+  with Peers = gloves_and_substitute(4000, 500, [order_of("PO-1", 3400, 10)]) {
+    expect_plan(1, [
+      plan_row(5, 5, "Chase PO-1 line 1: 3,400 promised for {date_text(10)}", code: "L"),
+      plan_row(39, 5, "Order 1 case (1,000 items)", code: "L"),
+      plan_row(40, none, "Order 1 case (1,000 items)"),
+    ])
+  }
+}
+
+test "of equal parts, the plan chases the first to expire, and then the first that's listed" {
+  lines = [order_of("PO-2", 30, 5), order_of("PO-1", 30, 5), order_of("PO-3", 30, 5, expires: 20)]
+  with Peers = hundred_a_day(0, lines).with_item(large_cases) {
+    expect_plan(1, [
+      plan_row(0, 0, "Chase PO-3 line 1: 30 promised for {date_text(5)}"),
+      plan_row(0, 0, "Chase PO-2 line 1: 30 promised for {date_text(5)}"),
+      plan_row(0, 0, "Chase PO-1 line 1: 30 promised for {date_text(5)}"),
+      plan_row(0, 0, "Order 5 cases (5,000 items)"),
+    ])
+  }
+}
+
+test "a plan with no rows says so" {
+  with Peers = hundred_a_day(300, [order_of("PO-1", 3900, 3)]).with_item(large_cases) {
+    stdout = """
+      From 2027-03-01 through 2027-04-11, 0 of 1 supply will run short.
+
+      Nothing to chase or order.
+
+      """
+    with_servers(() => { expect run_command("--plan") == CommandResult { stdout } })
   }
 }
 

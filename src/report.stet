@@ -3,12 +3,13 @@ import printf
 import unicode
 import ./forecast { Outcome, Supply }
 import ./orders { Incoming }
+import ./plan { NewOrder }
 import ./shortages { Shortage }
 import ./supplies { Inventory, Period }
 
 pub data Report { text: Text, has_shortage: Bool }
 
-pub fn make(inventory: Inventory, period: Period) -> Report {
+pub fn make(inventory: Inventory, period: Period, with_plan: Bool = false) -> Report {
   // A report on nothing would read as an all-clear.
   proved require inventory.supplies.size > 0
 
@@ -31,6 +32,7 @@ pub fn make(inventory: Inventory, period: Period) -> Report {
     loan_table(inventory.supplies, outcomes, period),
     code_list("No recent usage, so no demand was forecast", unused.map(supply => copy supply.code)),
     code_list("Not among the storeroom's items, so left out", inventory.unknown_codes),
+    if with_plan { plan_table(inventory.supplies, outcomes, period) } else { "" },
   ]
   text = sections.filter(section => not section.is_empty()).join("\n")
   Report { text, has_shortage: short_count > 0 }
@@ -88,7 +90,54 @@ fn loan_table(all: [Supply], outcomes: [Outcome], period: Period) -> Text {
   dated_table(headings, rows, [:left, :left, :left, :right])
 }
 
-// Each row begins with its date, and the soonest goes first.
+fn plan_table(all: [Supply], outcomes: [Outcome], period: Period) -> Text {
+  var rows = List<List<Text>>()
+  for at, supply in all {
+    outlook: Text = match outcomes[at].short.find_where(missing => missing > 0) {
+      some(day) => "short from {period.date_of(day)}"
+      none => "substitutes cover it"
+    }
+
+    for (needed_by, action) in actions(supply, period) {
+      rows.push(["{period.date_of(needed_by)}", title(supply), outlook, action])
+    }
+  }
+
+  if rows.is_empty() { return "Nothing to chase or order.\n" }
+  dated_table(["Needed by", "Supply", "If nothing is done", "To do"], rows, [])
+}
+
+// Returns each thing to do with the day that it's needed by, in the order that they were planned.
+fn actions(supply: Supply, period: Period) -> List<(Size, Text)> {
+  planned = plan.make(supply)
+  var to_do = List<(Size, Text)>()
+  for chase in planned.chases {
+    to_do.push((chase.needed_by, "Chase {advice(supply.incoming[chase.part], period)}"))
+  }
+
+  if planned.order is some(order) {
+    to_do.push((order.needed_by, order_advice(order, supply.lead_days, period)))
+  }
+
+  to_do
+}
+
+fn order_advice(order: NewOrder, lead_days: orders.LeadDays?, period: Period) -> Text {
+  items = (order.count * order.pack_size).with_noun("item")
+  amount: Text = match order.unit {
+    :each => items
+    :box => "{order.count.with_noun("box", "boxes")} ({items})"
+    :case => "{order.count.with_noun("case")} ({items})"
+  }
+
+  match lead_days {
+    none => "Order {amount}"
+    some(days) if days > order.needed_by => "Order {amount} today, as a rush"
+    some(days) => "Order {amount} by {period.date_of(order.needed_by - days)}"
+  }
+}
+
+// Each row begins with its date, and the soonest goes first. Rows of one date keep their order.
 fn dated_table(
   take headings: List<Text>,
   take rows: List<List<Text>>,

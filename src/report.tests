@@ -87,6 +87,40 @@ test "an order that's about to expire, or is used up in the shortage, isn't the 
     .ends_with("PO-2 line 1: {count} with no promised date\n")
 }
 
+test "a new order is worded in its own unit" {
+  (count, unit, pack_size, words) = each(
+    (1, units.Unit.each, 1, "1 item"),
+    (1, units.Unit.box, 50, "1 box (50 items)"),
+    (1, units.Unit.case, 1, "1 case (1 item)"),
+    (1200, units.Unit.box, 2, "1,200 boxes (2,400 items)"),
+    (1200, units.Unit.case, 1000, "1,200 cases (1,200,000 items)"),
+  )
+  order = NewOrder { needed_by: 3, count, unit, pack_size }
+  expect order_advice(order, none, period) == "Order {words}"
+  expect order_advice(order, 0, period) == "Order {words} by 2027-03-04"
+  expect order_advice(order, 365, period) == "Order {words} today, as a rush"
+}
+
+test "the plan comes last, and goes by date, then by supply, then as it was planned" {
+  late = Incoming { order: "PO-1", line: 2, units: 5, status: :overdue(-1) }
+  all: List<Supply> = [
+    Supply { ..ten_a_day("A", "Gauze", 50), substitutes: [3], lead_days: 2 },
+    Supply { ..ten_a_day("B", "Tubing", 10), incoming: [late] },
+    ten_a_day("C", "Pads", 15),
+    ten_a_day("D", "Swabs", 90),
+  ]
+  inventory = Inventory { supplies: all, unknown_codes: ["X"] }
+  expect make(inventory, period, with_plan: true).text == make(inventory, period).text + """
+
+    Needed by   Supply    If nothing is done     To do
+    2027-03-02  B Tubing  short from 2027-03-02  Chase PO-1 line 2: 5 overdue since 2027-02-28
+    2027-03-02  B Tubing  short from 2027-03-02  Order 55 items
+    2027-03-02  C Pads    short from 2027-03-02  Order 55 items
+    2027-03-06  A Gauze   substitutes cover it   Order 20 items by 2027-03-04
+
+    """
+}
+
 // ## The order to chase, judged by what would happen if it came
 
 type Few = Int where 0 <= it <= 6
