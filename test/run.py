@@ -1,6 +1,6 @@
 #!/usr/bin/env python3
 # Runs the built program, $PROGRAM, against a real HTTP server that stands in for both services:
-# on a small storeroom, on a large one for a whole year, and on a line with very many deliveries.
+# on a small storeroom, on a large one for a whole year, and on lines with very many deliveries.
 import datetime
 import http.server
 import json
@@ -66,6 +66,14 @@ def report(*arguments):
     )
     assert run.returncode == 1 and run.stderr == "", (run.returncode, run.stderr)
     return run.stdout
+
+
+# Returns the plan's rows, with one space between words.
+def plan(*arguments):
+    started = time.monotonic()
+    rows = report("--plan", *arguments).split("\n\nNeeded by")[1].splitlines()[1:]
+    print(f"a plan of {len(rows)} rows took {time.monotonic() - started:.1f} s")
+    return [" ".join(row.split()) for row in rows]
 
 
 def daily_usage(item, quantity):
@@ -139,6 +147,12 @@ def large_storeroom(pairs=1000):
     assert len(shortages) == pairs
     assert all(row[:3] == [day(136), day(363), "136"] and row[5] == "2,280" for row in shortages)
 
+    assert plan("--weeks", "52") == [
+        f"{day(0)} {code} Empty short from {day(136)} {to_do}"
+        for code in sorted(empty)
+        for to_do in [f"Chase PO-{code} line 1: 9 with no promised date", "Order 3,631 items"]
+    ]
+
 
 # The line nearly fills a page of 16 MiB. Each delivery but the last is booked in under its id, and the
 # supplier calls as many delivered that never came.
@@ -168,6 +182,28 @@ def long_order_line(count=250_000):
     )
 
 
+# Each delivery is promised for after the year's end, and has to be chased for one of its days.
+def long_plan(count=250_000, daily=687):
+    lists["/items"] = [{"code": "GLV", "name": "Gloves", "per_box": 50, "lead_days": 363}]
+    lists["/usage"] = daily_usage("GLV", daily)
+    lists["/lots"] = []
+    dates = [400 + n * 7 % 1000 for n in range(count)]
+    lists["/order-lines"] = [
+        {
+            "order": "PO-1", "line": 1, "item": "GLV", "unit": "each", "ordered": count, "delivered": 0,
+            "deliveries": [{"quantity": 1, "promised": day(date)} for date in dates],
+        }
+    ]
+    lists["/receipts"] = {}
+
+    supply = f"GLV Gloves short from {day(0)}"
+    assert plan("--weeks", "52") == [
+        f"{day(n // daily)} {supply} Chase PO-1 line 1: 1 promised for {day(date)}"
+        for n, date in enumerate(sorted(dates))
+    ] + [f"{day(363)} {supply} Order 2 boxes (100 items) by {day(0)}"]
+
+
 small_storeroom()
 large_storeroom()
 long_order_line()
+long_plan()
