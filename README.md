@@ -114,7 +114,8 @@ refuses bad ones and doesn't panic is only tested.
   receipts joined, and that an error exits with 3. Nothing can check that a server's lists are true.
 
 **Stock and orders**
-- Each supply has just its own lots, with their expiry dates, counted by its own pack sizes.
+- Each supply has just its own lots, with their expiry dates, counted by its own pack sizes. It keeps
+  its item's pack sizes and lead time.
 - Up to a listed delivery's quantity, what's booked in under its id is never counted on again,
   whatever the supplier calls delivered. Just that much moves from the promise to what's delivered. The
   next three points hold of the line after that move.
@@ -140,11 +141,22 @@ refuses bad ones and doesn't panic is only tested.
 **The report**
 - Every short day is in one shortage. A shortage begins and ends on a short day, its size is what
   those days and the ones between lack, and it's only ended by a day that's met in full.
-- A printed report exits with 0 just when the forecast has no short day.
+- A printed report exits with 0 just when the forecast has no short day, with or without `--plan`.
 - Only tested: the choice of order to chase, and putting all this into words and tables.
 
-The forecast is also tested against a model that follows single items. So is the whole command, with
-no substitutes, on fake servers that send only what's asked for. Other tests make those servers fail.
-The order to chase is tested by replaying the forecast with each order in time.
-test/run.py forecasts 2,000 supplies for a year, with half of them borrowing daily, which takes under
-ten seconds. It also matches receipts to 250,000 deliveries on one line.
+**The plan,** for the demand and the undelivered parts that it's given
+- If all of it arrives on its "Needed by" date, the other due deliveries come as promised and new stock
+  keeps, then each supply's own stock meets every day's need.
+- With one pack fewer in a new order, some day would fall short. The order is needed by a day that the
+  chases leave short, and is in the supply's cases, or else its boxes, or else single items.
+- No part is chased twice, or counted on its promised date as well. None is chased that has expired, is
+  already due by then, or may have come already.
+- Only tested: which part is chased first, that none is chased before it's needed, that all that can be
+  chased are before ordering, the date to order by, and putting the plan into its table.
+
+The forecast and the plan are also tested against models that follow single items. So is the whole
+command, with no substitutes or plan, on fake servers that send only what's asked for. Other tests make
+those servers fail. The report's order to chase is tested by replaying the forecast with each order in
+time. test/run.py forecasts and plans 2,000 supplies for a year, with half of them borrowing daily,
+which takes under ten seconds a run. It also matches receipts to 250,000 deliveries on one line, and
+plans to chase as many.

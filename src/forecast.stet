@@ -148,8 +148,15 @@ pub fn play(supplies: [Supply], days: Size) -> List<Outcome> {
 
 // Returns what the supply's own lots and due deliveries leave unmet on each day.
 pub fn Supply.short_alone(self) -> List<Units> {
+  claim result == lacks_alone(self)
+
   var stock = @shelf(), short = List<Units>()
-  for day, need in @needs { short.push(need - stock.draw(day, need)) }
+  for day, need in @needs {
+    invariant is_on_course(self, stock, day) and short == lacks_alone(self)[..day]
+
+    short.push(need - stock.draw(day, need))
+  }
+
   short
 }
 

@@ -1,4 +1,4 @@
-import ./units { Packs, Units }
+import ./units { Packs }
 
 fn supply_of(stock: Units, take needs: List<Units>, take incoming: List<Incoming> = []) -> Supply {
   Supply { code: "", needs, lots: [Batch { left: stock }], incoming }
