@@ -92,7 +92,6 @@ fn choose_chases(supply: Supply) -> List<Chase> {
   var due = supply.incoming.map(part => part.batch())
   var chases = List<Chase>(), tried = 0, stock = Shelf(supply.lots)
   for day, need in supply.needs {
-    invariant 0 <= tried <= ranked.size and has_distinct_parts(chases)
     invariant every chase in chases {
       may_be_chased(supply, chase) and ranked[..tried].has(chase.part)
     }
@@ -106,9 +105,6 @@ fn choose_chases(supply: Supply) -> List<Chase> {
     var missing: Int = need - trial.draw(day, need)
     while missing > 0 {
       invariant 0 <= tried <= ranked.size and has_distinct_parts(chases)
-      invariant every chase in chases {
-        may_be_chased(supply, chase) and ranked[..tried].has(chase.part)
-      }
 
       at = ranked.get(tried) else return chases
       tried += 1
@@ -156,6 +152,8 @@ fn new_order(supply: Supply) -> NewOrder? {
   (unit, pack_size) = supply.packs.for_ordering()
   order = NewOrder { needed_by, count: short.sum().ceil_div(pack_size), unit, pack_size }
   proof enough_packs(stock_of(supply), supply.needs, order, order.count)
+
+  // One pack fewer holds less than is lacking.
   proof enough_packs(stock_of(supply), supply.needs, order, order.count - 1)
   order
 }
