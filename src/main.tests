@@ -681,6 +681,19 @@ test "of equal parts, the plan chases the first to expire, and then the first th
   }
 }
 
+test "the plan chases a line's equal deliveries as they're listed, less what's booked in" {
+  deliveries = [delivery_of("D1", 300, 50), delivery_of("D2", 900, -1), delivery_of("D3", 900, 50)]
+  receipts = [receipt_of("D2", 900), receipt_of("D3", 700)]
+  with Peers =
+      hundred_a_day(1600, [line_of(2100, 0, deliveries)], receipts).with_item(large_cases) {
+    expect_plan(1, [
+      plan_row(16, 16, "Chase PO-1 line 1: 300 promised for {date_text(50)}"),
+      plan_row(19, 16, "Chase PO-1 line 1: 200 promised for {date_text(50)}"),
+      plan_row(21, 16, "Order 3 cases (3,000 items)"),
+    ])
+  }
+}
+
 test "a plan with no rows says so" {
   with Peers = hundred_a_day(300, [order_of("PO-1", 3900, 3)]).with_item(large_cases) {
     stdout = """
