@@ -1,7 +1,11 @@
 # Notes
 
 ## Open questions
-None.
+- **Whose are the records under a code that two items have?** Two items may list the same old code, as
+  when a supply is split, or one's old code may be another's present code. Counting a lot for both would
+  break rule 4, and picking one could give either a false all-clear. For now, a lot, usage, order line or
+  substitute under such a code stops the report with exit code 3, and the error names both items. If
+  nothing carries the code, the report is made as usual.
 
 ## Rules that must always hold
 1. A delivery that I've already received is never counted again as incoming. If I've booked it in under
@@ -20,6 +24,7 @@ None.
 9. The plan counts no delivery twice, and no new order is too large: with one pack fewer, or one item if
    there are no packs, that supply's own stock would fall short.
 10. `--plan` changes neither the report above the plan nor the exit code.
+11. The report and the plan are the same whether a supply's records carry its old code or its new one.
 
 ## Other rules
 - Today is the machine's local date, or that of `TZ`. All of today's demand is taken to be still ahead.
@@ -52,13 +57,16 @@ None.
 - A line's undated units are one part, except that each delivery with an expiry is a part of its own.
 - The plan takes a part that isn't booked in to outlast the forecast, since no record gives its expiry.
 - The plan doesn't count on a part that "may have come already", so it may buy what then comes after all.
-- Supplies with no recent usage, and codes that aren't among the storeroom's items, are named at the end
+- Lots, usage, order lines and substitutes under an item's old codes are that item's, and are counted by
+  its present pack sizes. Its present code names it, and decides the order of rows and any ties.
+- An item that lists an old code twice, or its own code as an old one, has its records counted once.
+- Supplies with no recent usage, and codes that are no item's present or old code, are named at the end
   of the report. Such a code doesn't change the exit code, since one retired code mustn't stop every
   report.
 - The servers' APIs are the ones that README.md defines.
 - One bad record stops the whole report: a repeated id, an id that isn't text, a negative quantity, a
   pack of unknown size, more than a trillion items, a lead time that isn't a whole number from 0 to 365,
-  or a receipt that doesn't name exactly the order that was asked for. A delivery id that's repeated on a
-  line does so even if the line's code isn't an item.
+  old codes that aren't a list of text, or a receipt that doesn't name exactly the order that was asked
+  for. A delivery id that's repeated on a line does so even if the line's code isn't an item.
 - A call is tried up to three times, for 10 seconds each. A page can be up to 16 MiB. A list that
   goes on after 1,000 empty pages in a row is refused.
