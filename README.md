@@ -63,7 +63,7 @@ and the next page is asked for with `after=cursor`. The last page has no `next`.
 
 | Server | Path | A record's fields (`?` may be missing or null) |
 |-|-|-|
-| Storeroom | `/items` | `code`, `name`, `per_box?`, `per_case?`, `substitutes?` (codes, preferred first), `lead_days?` |
+| Storeroom | `/items` | `code`, `old_codes?`, `name`, `per_box?`, `per_case?`, `substitutes?` (codes, preferred first), `lead_days?` |
 | Storeroom | `/lots` | `id`, `item`, `quantity` (what's left now), `unit`, `expires?` |
 | Storeroom | `/usage?from=DATE&to=DATE` | `id`, `item`, `quantity`, `unit`, `date`. Both dates are included |
 | Storeroom | `/receipts?order=ORDER` | `id`, `order`, `line`, `delivery?`, `quantity`, `unit` |
@@ -76,6 +76,20 @@ and the next page is asked for with `after=cursor`. The last page has no `next`.
   `promised?` and `expires?`, in the line's unit.
 - The storeroom has to list a receipt as soon as it lists the lot that came with it, under the
   supplier's order and line number, spelled just as the supplier does.
+
+### When a supply's code changes
+An item's `old_codes` lists the codes that it used to have. Missing, null and an empty list all mean
+that it has none. Anything else that isn't a list of text is a bad record, with exit code 3.
+
+- Lots, usage and order lines under an old code count as that item's. Receipts go with their order line.
+- A substitute that's named by an old code means that item, in the same place in the order of preference.
+- Codes match only when spelled exactly alike.
+- The report and the plan name a supply by its present code, which also decides the order of rows and
+  any ties.
+
+**Boxes and cases under an old code are counted by the item's present pack sizes,** since no record
+gives the old ones. If the packs changed with the code, those records are miscounted, and a false
+all-clear is possible.
 
 ### Saying which delivery came
 A receipt's `delivery` names the `id` of a delivery on its own order line. Both are text, and match

@@ -706,6 +706,156 @@ test "a plan with no rows says so" {
   }
 }
 
+// ## Supplies that have been renumbered
+
+// It comes in boxes of 100 and cases of 1,000. `old_codes` and `substitutes` are JSON.
+fn item_of(code: Str, old_codes: Str = "[]", substitutes: Str = "[]") -> Text {
+  packs = "'per_box':100,'per_case':1000"
+  lists = "'old_codes':{old_codes},'substitutes':{substitutes}"
+  object("'code':'{code}','name':'Gloves',{packs},{lists}")
+}
+
+fn lot_of(code: Str, count: Int, pack: Pack = :each, expires: Int? = none) -> Text {
+  object("'id':'{code}','item':'{code}',{amount(count, pack)},'expires':{date_or_null(expires)}")
+}
+
+// 100 on each of the last 28 days, under each code.
+fn usage_of(codes: [Str]) -> List<Text> {
+  codes.flat_map(code => List.filled_by(28, n => {
+    object("'id':'{code}{n}','item':'{code}',{amount(100, :each)},'date':'{date_text(-1 - n)}'")
+  }))
+}
+
+fn storeroom_of(take items: List<Text>, take lots: List<Text>, take usage: List<Text>) -> Servers {
+  Servers { items, lots, usage, open_lines: [] }
+}
+
+fn short_row(first: Int, last: Int, cover: Str, code: Str, size: Str, advice: Str) -> Text {
+  "{date_text(first)} {date_text(last)} {cover} {code} Gloves {size} {advice}"
+}
+
+fn loan_row(first: Int, last: Int, code: Str, size: Str, lender: Str) -> Text {
+  "{date_text(first)} {date_text(last)} {code} Gloves {size} {lender} Gloves"
+}
+
+const order_more = "none would help, so order more"
+
+// Expects `rows` to be all that the report says, apart from its first line and its headings.
+fn expect_report(exit_code: Int, rows: [Text]) {
+  with_servers(() => {
+    result = run_command("")
+    printed = result.stdout.lines()[1..].filter(line => {
+      not (line.is_empty() or line.starts_with("Short from") or line.starts_with("Substitute from"))
+    })
+
+    expect printed.map(row => row.words().list().join(" ")) == rows
+    expect result.exit_code == exit_code
+  })
+}
+
+fn expect_bad_data(reason: Str) {
+  with_servers(() => {
+    result = run_command(each("", "--plan"))
+    expect result.exit_code == 3 and result.stdout == "" and result.stderr.contains(reason)
+  })
+}
+
+// There are 1,000 under G, and all but the last three days' usage is under X.
+fn renumbered_three_days_ago(item: Str) -> Servers {
+  storeroom_of([item], [lot_of("G", 1000)], usage_of(["G"])[..3] + usage_of(["X"])[3..])
+}
+
+test "usage under an old code counts, and just once however often the item lists the code" {
+  with Peers = renumbered_three_days_ago(item_of("G", each("['X']", "['X','G','X']"))) {
+    expect_report(1, [short_row(10, 41, "10", "G", "3,200", order_more)])
+  }
+}
+
+test "a code is left out unless it's listed as an old one, spelled exactly alike" {
+  item = each(
+    large_cases.replace("GLV", "G"),
+    item_of("G", "null"),
+    item_of("G", "[]"),
+    item_of("G", "['x']"),
+    item_of("G", "['X ','']"),
+  )
+  with Peers = renumbered_three_days_ago(item) {
+    expect_report(0, ["Not among the storeroom's items, so left out: X"])
+  }
+}
+
+test "lots under each old code count by the item's packs, and keep their expiry" {
+  lots = [lot_of("G", 500), lot_of("X", 10, :box, expires: 4), lot_of("Y", 1, :case, expires: -1)]
+  with Peers = storeroom_of([item_of("G", "['X','Y']")], lots, usage_of(["G"])) {
+    expect_report(1, [short_row(10, 41, "10", "G", "3,200", order_more)])
+  }
+}
+
+test "an order line under an old code is counted on and chased, less its receipts" {
+  line = line_of(3, 0, [delivery_of("D1", 1, 2), delivery_of("D2", 2, 10)])
+  with Peers = Servers {
+    items: [item_of("G", "['X']")],
+    lots: [lot_of("G", 500)],
+    usage: usage_of(["G"]),
+    open_lines: [line.replace("GLV", "X").replace("each", "case")],
+    receipts: [receipt_of("D1", 1, :case)],
+  } {
+    part = "PO-1 line 1: 2,000 promised for {date_text(10)}"
+    expect_report(1, [
+      short_row(5, 9, "5", "G", "500", part),
+      short_row(30, 41, "again", "G", "1,200", order_more),
+    ])
+    expect_plan(1, [
+      plan_row(5, 5, "Chase {part}", code: "G"),
+      plan_row(25, 5, "Order 2 cases (2,000 items)", code: "G"),
+    ])
+  }
+}
+
+test "a substitute that's named by an old code keeps its place" {
+  // Naming L again, or G itself, lends nothing more.
+  substitutes = each("['K','H']", "['X','K','L','H']")
+  with Peers = storeroom_of(
+    [item_of("G", "['X']", substitutes), item_of("H"), item_of("L", "['K']")],
+    [lot_of("G", 300), lot_of("H", 10_000), lot_of("L", 5200)],
+    usage_of(["G", "H", "L"]),
+  ) {
+    expect_report(0, [loan_row(3, 12, "G", "1,000", "L"), loan_row(13, 41, "G", "2,900", "H")])
+  }
+}
+
+test "the present code decides ties and the order of rows" {
+  with Peers = storeroom_of(
+    [item_of("B", "['Y']", "['S']"), item_of("A", "['Z']", "['S']"), item_of("S")],
+    [lot_of("S", 4300)],
+    usage_of(["Y", "Z", "S"]),
+  ) {
+    expect_report(1, [
+      short_row(0, 41, "0", "B", "4,200", order_more),
+      short_row(1, 41, "1", "A", "4,100", order_more),
+      loan_row(0, 0, "A", "100", "S"),
+    ])
+    expect_plan(1, [
+      plan_row(0, 1, "Order 5 cases (5,000 items)", code: "A"),
+      plan_row(0, 0, "Order 5 cases (5,000 items)", code: "B"),
+    ])
+  }
+}
+
+test "old codes that aren't a list of text are an error" {
+  item = item_of("G", each("'X'", "[7]", "''", "['X',null]", "[['X']]", "\{}", "false"))
+  with Peers = storeroom_of([item], [lot_of("G", 5000)], usage_of(["G"])) {
+    expect_bad_data("old_codes")
+  }
+}
+
+test "a pack of unknown size is an error under an old code too" {
+  item = item_of("G", "['X']").replace(`"per_case":1000,`, "")
+  with Peers = storeroom_of([item], [lot_of("G", 5000), lot_of("X", 1, :case)], usage_of(["G"])) {
+    expect_bad_data("lot X of X: the storeroom doesn't say how many are in a case")
+  }
+}
+
 // ## The whole command against a model that follows single items
 
 type Code = gauze | tubing

@@ -10,6 +10,7 @@ import ./units { PackSize, Packs, Unit, Units }
 
 pub data Item is Json {
   code: Text,
+  old_codes: List<Text> = [],  // what it was listed under before it was renumbered
   name: Text,
   per_box: PackSize? = none,
   per_case: PackSize? = none,
@@ -30,6 +31,8 @@ pub data Receipt is Json {
 }
 
 pub data Records { items: List<Item>, lots: List<Lot>, usage: List<Use>, receipts: List<Receipt> }
+
+pub fn Item.codes(self) -> List<Text> { [@code] + @old_codes }
 
 pub fn Item.packs(self) -> Packs { Packs { per_box: @per_box, per_case: @per_case } }
 

@@ -12,12 +12,23 @@ part proofs/supplies
 
 pub data Period { today: Date, weeks_back: Weeks, weeks_ahead: Weeks }
 
-// `supplies` is in order of code. `unknown_codes` were in some record, but aren't among the items.
+// `supplies` is in order of present code. `unknown_codes` were in some record, but no item has
+// them.
 pub data Inventory { supplies: List<Supply>, unknown_codes: List<Text> }
 
 pub data BadRecord { label: Text, reason: CountError }
 
-type Catalog { positions: Map<Text, Size>, unknown_codes: Set<Text> = Set() }
+// Finds an item's position by its present code or any of its old ones.
+type Catalog { positions: Map<Text, Size> = Map(), unknown_codes: Set<Text> = Set() }
+
+fn Catalog.new(items: [Item]) -> Catalog {
+  var catalog = Catalog {}
+  for at, item in items {
+    for code in item.codes() { catalog.positions[code] = at }
+  }
+
+  catalog
+}
 
 fn Catalog.find(edit self, code: Str) -> Size? {
   if not @positions.has(code) { @unknown_codes.add(code) }
@@ -226,8 +237,7 @@ pub fn combine(records: Records, lines: [Line], period: Period) -> Inventory {
   }
 
   items = records.items.sorted_by(item => item.code[..])
-  var catalog = Catalog { positions: Map() }
-  for at, item in items { catalog.positions[item.code] = at }
+  var catalog = Catalog(items)
 
   var usage = List.filled(items.size, Usage(period.weeks_back))
   for used in records.usage {
