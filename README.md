@@ -86,6 +86,9 @@ that it has none. Anything else that isn't a list of text is a bad record, with 
 - Codes match only when spelled exactly alike.
 - The report and the plan name a supply by its present code, which also decides the order of rows and
   any ties.
+- Two items may have the same code, as an old code of both, or as one's old and the other's present
+  code. A lot, usage, order line or substitute under that code could be either's, so it's a bad record,
+  and the error names both items. If nothing carries the code, the report is made as usual.
 
 **Boxes and cases under an old code are counted by the item's present pack sizes,** since no record
 gives the old ones. If the packs changed with the code, those records are miscounted, and a false

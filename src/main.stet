@@ -10,7 +10,7 @@ import ./demand { Weeks }
 import ./report { Report }
 import ./storeroom
 import ./supplier
-import ./supplies { BadRecord, Period }
+import ./supplies { BadRecord, Period, SharedCode }
 
 // Lists the supplies that will run short, and the orders worth chasing. Set STOREROOM_URL,
 // STOREROOM_TOKEN, SUPPLIER_URL and SUPPLIER_TOKEN first.
@@ -81,8 +81,11 @@ fn forecast_report(options: Options) -> Report {
     fail Failure.bad_data("can't read the storeroom's records: {e.operator_message()}")
   }
 
-  inventory = supplies.combine(records, lines, period) catch bad {
-    fail Failure.bad_data(explain(bad))
+  inventory = supplies.combine(records, lines, period) catch e {
+    fail Failure.bad_data(match e {
+      BadRecord(bad) => explain(bad)
+      SharedCode(clash) => explain_shared(clash)
+    })
   }
 
   report.make(inventory, period, options.plan)
@@ -93,6 +96,10 @@ fn explain(bad: BadRecord) -> Text {
     :no_pack_size(unit) => "{bad.label}: the storeroom doesn't say how many are in a {unit.name}"
     :too_many => "{bad.label}: that makes more than a trillion items"
   }
+}
+
+fn explain_shared(clash: SharedCode) -> Text {
+  "can't tell whose records are under {clash.code}: items {clash.first} and {clash.second} both have that code"
 }
 
 fn run(options: Options) -> u8 {

@@ -856,6 +856,35 @@ test "a pack of unknown size is an error under an old code too" {
   }
 }
 
+// G's old code is X, which is also an old code of H, or else the present code of another item. The
+// two items each have 5,000 under a code of their own.
+fn sharing_a_code(other: Str) -> Servers {
+  storeroom_of(
+    [item_of(other, if other == "X" { "['Y']" } else { "['Y','X']" }), item_of("G", "['X']")],
+    [lot_of("G", 5000), lot_of("Y", 5000)],
+    usage_of(["G", "Y"]),
+  )
+}
+
+test "a record under a code that two items have is an error that names them" {
+  other = each("H", "X")
+  var servers = sharing_a_code(other)
+  match each(0..4) {
+    0 => servers.lots.push(lot_of("X", 1))
+    1 => servers.usage.push(usage_of(["X"])[0])
+    2 => servers.open_lines.push(order_of("PO-1", 1, 2).replace("GLV", "X"))
+    else => servers.items.push(item_of("S", substitutes: "['X']"))
+  }
+
+  with Peers = take servers {
+    expect_bad_data("can't tell whose records are under X: items G and {other} both have that code")
+  }
+}
+
+test "a code that two items have doesn't stop the report if nothing carries it" {
+  with Peers = sharing_a_code(each("H", "X")) { expect_report(0, []) }
+}
+
 // ## The whole command against a model that follows single items
 
 type Code = gauze | tubing

@@ -18,31 +18,54 @@ pub data Inventory { supplies: List<Supply>, unknown_codes: List<Text> }
 
 pub data BadRecord { label: Text, reason: CountError }
 
+// A record carries `code`, and the items whose present codes are `first` and `second` both have it.
+pub data SharedCode { code: Text, first: Text, second: Text }
+
 // Finds an item's position by its present code or any of its old ones.
-type Catalog { positions: Map<Text, Size> = Map(), unknown_codes: Set<Text> = Set() }
+type Catalog {
+  positions: Map<Text, Size> = Map(),
+  shared_codes: Map<Text, SharedCode> = Map(),
+  unknown_codes: Set<Text> = Set(),
+}
 
 fn Catalog.new(items: [Item]) -> Catalog {
   var catalog = Catalog {}
   for at, item in items {
-    for code in item.codes() { catalog.positions[code] = at }
+    for code in item.codes() {
+      if catalog.positions.get(code) is some(other) and other != at {
+        catalog.shared_codes[code] = SharedCode {
+          code,
+          first: items[other].code,
+          second: item.code,
+        }
+      }
+
+      catalog.positions[code] = at
+    }
   }
 
   catalog
 }
 
 fn Catalog.find(edit self, code: Str) -> Size? {
+  // Giving a record to both items would count it twice, and a guess could give a false all-clear.
+  if @shared_codes.get(code) is some(clash) { fail clash }
   if not @positions.has(code) { @unknown_codes.add(code) }
   @positions.get(code)
 }
 
 fn Catalog.find_all(edit self, codes: [Text]) -> List<Size> {
   claim identical(@positions, old @positions)
-  claim every at in result {
-    any code in codes { @positions.get(code) == at }
+  claim if succeeds {
+    every at in result {
+      any code in codes { @positions.get(code) == at }
+    }
   }
 
-  claim every code in codes {
-    if @positions.get(code) is some(at) { result.has(at) }
+  claim if succeeds {
+    every code in codes {
+      if @positions.get(code) is some(at) { result.has(at) }
+    }
   }
 
   var found = List<Size>()
