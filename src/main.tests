@@ -896,8 +896,11 @@ type OrderedCount = Int where 2 <= it <= 6
 type DeliveredCount = Int where 0 <= it <= 2
 type OneOrTwo = Int where 1 <= it <= 2
 
-data SampleLot { code: Code, count: Few, pack: Pack, expires: Date? }
-data SampleUse { code: Code, count: Few, pack: Pack, date: PastDate }
+// Which of its supply's codes a record carries.
+type Age = present | former | earliest
+
+data SampleLot { code: Code, age: Age, count: Few, pack: Pack, expires: Date? }
+data SampleUse { code: Code, age: Age, count: Few, pack: Pack, date: PastDate }
 
 // A line's promises have the ids D0 and D1, if they have any. So none has D2.
 type DeliveryNumber = Int where 0 <= it <= 2
@@ -907,6 +910,7 @@ data SamplePromise { has_id: Bool, count: Few, date: Date?, expires: Date? }
 
 data SampleLine {
   code: Code,
+  age: Age,
   pack: Pack,
   ordered: OrderedCount,
   delivered: DeliveredCount,
@@ -931,6 +935,16 @@ table pack_size(code: Code, pack: Pack) -> Int {
   :tubing | :case => 4
 }
 
+// The old codes sort the other way from the present ones.
+table spelling(code: Code, age: Age) -> Str {
+  :gauze  | :present  => "gauze"
+  :gauze  | :former   => "z1"
+  :gauze  | :earliest => "z2"
+  :tubing | :present  => "tubing"
+  :tubing | :former   => "a1"
+  :tubing | :earliest => "a2"
+}
+
 fn date_text(day: Int) -> Text {
   "{time.Date { year: 2027, month: 3, day: 1 }.plus_days(day) else panic("it's a date")}"
 }
@@ -947,22 +961,24 @@ fn World.servers(self) -> Servers {
   var servers = Servers { items: [], usage: [], lots: [], open_lines: [], page_size: 3 }
   for code in reverse Code.all {
     packs = "'per_box':{pack_size(code, :box)},'per_case':{pack_size(code, :case)}"
-    servers.items.push(object("'code':'{code.name}','name':'roll',{packs},'substitutes':null"))
+    old_codes = "['{spelling(code, :former)}','{spelling(code, :earliest)}']"
+    codes = "'code':'{code.name}','old_codes':{old_codes}"
+    servers.items.push(object("{codes},'name':'roll',{packs},'substitutes':null"))
   }
 
   for id, lot in @lots {
-    what = "'id':'{id}','item':'{lot.code.name}',{amount(lot.count, lot.pack)}"
+    what = "'id':'{id}','item':'{spelling(lot.code, lot.age)}',{amount(lot.count, lot.pack)}"
     servers.lots.push(object("{what},'expires':{date_or_null(lot.expires)}"))
   }
 
   for id, used in @usage {
-    what = "'id':'{id}','item':'{used.code.name}',{amount(used.count, used.pack)}"
+    what = "'id':'{id}','item':'{spelling(used.code, used.age)}',{amount(used.count, used.pack)}"
     servers.usage.push(object("{what},'date':'{date_text(used.date)}'"))
   }
 
   for at, line in @lines {
     key = "'order':'PO {at % 2}','line':{at / 2 + 1}"
-    what = "'item':'{line.code.name}','unit':'{line.pack.name}'"
+    what = "'item':'{spelling(line.code, line.age)}','unit':'{line.pack.name}'"
     counts = "'ordered':{line.ordered},'delivered':{line.delivered}"
     var deliveries = List<Text>()
     for number, promise in line.promises {
@@ -1084,4 +1100,34 @@ test "the printed shortages are those of a model" (world: World) {
       expect result.exit_code == if expected.is_empty() { 0 } else { 1 }
     })
   }
+}
+
+fn World.with_present_codes(take self) -> World {
+  for edit lot in @lots { lot.age = :present }
+  for edit used in @usage { used.age = :present }
+  for edit line in @lines { line.age = :present }
+  self
+}
+
+// Runs with `--plan`. Both supplies name `substitute` as theirs.
+fn World.planned(self, substitute: Str) -> CommandResult {
+  var servers = @servers(), result = CommandResult {}
+  servers.items = servers.items.map(item => item.replace("null", "[\"{substitute}\"]"))
+  with Peers = take servers {
+    with_servers(() => {
+      result = run_command("--plan --weeks {@weeks} --history {@history}")
+    })
+  }
+
+  result
+}
+
+test "the report and the plan are the same whichever code a record carries" (
+  world: World,
+  substitute: Code,
+  age: Age,
+) {
+  expected = world.with_present_codes().planned(substitute.name)
+  expect expected.exit_code <= 1
+  expect world.planned(spelling(substitute, age)) == expected
 }
