@@ -131,8 +131,11 @@ refuses bad ones and doesn't panic is only tested.
   receipts joined, and that an error exits with 3. Nothing can check that a server's lists are true.
 
 **Stock and orders**
-- Each supply has just its own lots, with their expiry dates, counted by its own pack sizes. It keeps
-  its item's pack sizes and lead time.
+- Each supply has just the lots and order lines under its present and old codes, counted by its own pack
+  sizes, and its lots keep their expiry dates. It keeps its item's present code, pack sizes and lead time.
+- No lot or order line counts for two supplies.
+- A supply's substitutes are just the items that it names, by a present or an old code. Their order is
+  only tested.
 - Up to a listed delivery's quantity, what's booked in under its id is never counted on again,
   whatever the supplier calls delivered. Just that much moves from the promise to what's delivered. The
   next three points hold of the line after that move.
@@ -153,13 +156,15 @@ refuses bad ones and doesn't panic is only tested.
   borrows. So lending never costs it anything, up to the forecast's last day.
 - It only borrows from its approved substitutes, and is only left short when none of them can spare a
   unit. Which one lends first, and who gets a scarce one, is only tested.
-- Only tested: turning past usage into demand, and finding today's date.
+- Only tested: finding a supply's past usage under its codes, turning that into demand, and finding
+  today's date.
 
 **The report**
 - Every short day is in one shortage. A shortage begins and ends on a short day, its size is what
   those days and the ones between lack, and it's only ended by a day that's met in full.
 - A printed report exits with 0 just when the forecast has no short day, with or without `--plan`.
-- Only tested: the choice of order to chase, and putting all this into words and tables.
+- Only tested: the choice of order to chase, the codes that are named as left out, and putting all this
+  into words and tables.
 
 **The plan,** for the demand and the undelivered parts that it's given
 - If all of it arrives on its "Needed by" date, the other due deliveries come as promised and new stock

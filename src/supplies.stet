@@ -29,8 +29,12 @@ type Catalog {
 }
 
 fn Catalog.new(items: [Item]) -> Catalog {
+  claim is_index_of(items, result.positions, result.shared_codes)
+
   var catalog = Catalog {}
   for at, item in items {
+    invariant is_index_of(items[..at], catalog.positions, catalog.shared_codes)
+
     for code in item.codes() {
       if catalog.positions.get(code) is some(other) and other != at {
         catalog.shared_codes[code] = SharedCode {
@@ -55,7 +59,7 @@ fn Catalog.find(edit self, code: Str) -> Size? {
 }
 
 fn Catalog.find_all(edit self, codes: [Text]) -> List<Size> {
-  claim identical(@positions, old @positions)
+  claim identical(@positions, old @positions) and identical(@shared_codes, old @shared_codes)
   claim if succeeds {
     every at in result {
       any code in codes { @positions.get(code) == at }
@@ -64,7 +68,7 @@ fn Catalog.find_all(edit self, codes: [Text]) -> List<Size> {
 
   claim if succeeds {
     every code in codes {
-      if @positions.get(code) is some(at) { result.has(at) }
+      not @shared_codes.has(code) and if @positions.get(code) is some(at) { result.has(at) }
     }
   }
 
@@ -77,6 +81,20 @@ fn Catalog.find_all(edit self, codes: [Text]) -> List<Size> {
 }
 
 // ## What the records mean
+
+spec fn has_code(item: Item, code: Text) -> Bool { code == item.code or item.old_codes.has(code) }
+
+spec fn is_substitute(item: Item, other: Item) -> Bool {
+  any code in item.substitutes { has_code(other, code) }
+}
+
+spec fn has_one_owner_at_most(items: [Item], code: Text) -> Bool {
+  every item in items {
+    every other in items {
+      if has_code(item, code) and has_code(other, code) { item.code == other.code }
+    }
+  }
+}
 
 spec fn packs_of(item: Item) -> Packs { Packs { per_box: item.per_box, per_case: item.per_case } }
 
@@ -148,7 +166,7 @@ spec fn counted_line(line: Line, own_receipts: [Receipt], packs: Packs, today: D
 }
 
 spec fn are_lots_of(item: Item, batches: [Batch], lots: [Lot], today: Date) -> Bool {
-  batches == lots.filter(lot => lot.item == item.code).map(lot => Batch {
+  batches == lots.filter(lot => has_code(item, lot.item)).map(lot => Batch {
     left: counted(packs_of(item), lot.quantity, lot.unit),
     arrives: 0,
     expires: last_good_day(lot.expires, today),
@@ -231,7 +249,13 @@ spec fn is_incoming_of(
   receipts: [Receipt],
   today: Date,
 ) -> Bool {
-  is_rest_of(lines.filter(line => line.item == item.code), parts, receipts, packs_of(item), today)
+  is_rest_of(
+    lines.filter(line => has_code(item, line.item)),
+    parts,
+    receipts,
+    packs_of(item),
+    today,
+  )
 }
 
 // ## Joining them
@@ -250,13 +274,25 @@ pub fn combine(records: Records, lines: [Line], period: Period) -> Inventory {
           and are_lots_of(item, supply.lots, records.lots, period.today)
           and is_incoming_of(item, supply.incoming, lines, records.receipts, period.today)
           and (every at in supply.substitutes {
-            at < result.supplies.size and item.substitutes.has(result.supplies[at].code)
+            at < result.supplies.size and any other in records.items {
+              other.code == result.supplies[at].code and is_substitute(item, other)
+            }
           })
-          and every at, other in result.supplies {
-            if item.substitutes.has(other.code) { supply.substitutes.has(at) }
+          and every at, lender in result.supplies {
+            every other in records.items {
+              if other.code == lender.code and is_substitute(item, other) {
+                supply.substitutes.has(at)
+              }
+            }
           }
       }
     }
+  }
+
+  // The harm to rule out is that two supplies count on the same units.
+  claim if succeeds {
+    (every lot in records.lots { has_one_owner_at_most(records.items, lot.item) })
+      and every line in lines { has_one_owner_at_most(records.items, line.item) }
   }
 
   items = records.items.sorted_by(item => item.code[..])
@@ -277,7 +313,7 @@ pub fn combine(records: Records, lines: [Line], period: Period) -> Inventory {
   incoming = incoming_by_item(items, edit catalog, lines, records.receipts, period)
   var supplies = List<Supply>()
   for at, item in items {
-    invariant is_index_of(items, catalog.positions) and supplies.size == at
+    invariant is_index_of(items, catalog.positions, catalog.shared_codes) and supplies.size == at
     invariant every done, supply in supplies {
       supply.code == items[done].code
         and supply.packs == packs_of(items[done])
@@ -285,10 +321,10 @@ pub fn combine(records: Records, lines: [Line], period: Period) -> Inventory {
         and supply.lots == lots[done]
         and supply.incoming == incoming[done]
         and (every other in supply.substitutes {
-          other < items.size and items[done].substitutes.has(items[other].code)
+          other < items.size and is_substitute(items[done], items[other])
         })
         and every other, listed in items {
-          if items[done].substitutes.has(listed.code) { supply.substitutes.has(other) }
+          if is_substitute(items[done], listed) { supply.substitutes.has(other) }
         }
     }
 
@@ -313,7 +349,11 @@ fn lots_by_item(
   lots: [Lot],
   period: Period,
 ) -> List<List<Batch>> {
-  proved require is_index_of(items, catalog.positions)
+  proved require is_index_of(items, catalog.positions, catalog.shared_codes)
+  claim if succeeds {
+    every lot in lots { not catalog.shared_codes.has(lot.item) }
+  }
+
   claim if succeeds {
     result.size == items.size
       and every at, item in items { are_lots_of(item, result[at], lots, period.today) }
@@ -342,7 +382,11 @@ fn incoming_by_item(
   receipts: [Receipt],
   period: Period,
 ) -> List<List<Incoming>> {
-  proved require is_index_of(items, catalog.positions)
+  proved require is_index_of(items, catalog.positions, catalog.shared_codes)
+  claim if succeeds {
+    every line in lines { not catalog.shared_codes.has(line.item) }
+  }
+
   claim if succeeds {
     result.size == items.size and every at, item in items {
       is_incoming_of(item, result[at], lines, receipts, period.today)
@@ -363,7 +407,7 @@ fn incoming_by_item(
       fail BadRecord { label: "{line.label()} for {line.item}", reason }
     }
 
-    spec own = lines[..done].filter(each => each.item == line.item)
+    spec own = lines[..done].filter(each => has_code(items[at], each.item))
     proof rests_join(own, by_item[at], line, incoming, receipts, packs_of(items[at]), period.today)
     by_item[at].append(incoming)
   }
