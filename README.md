@@ -181,5 +181,5 @@ command, with no substitutes or plan, on fake servers that send only what's aske
 those servers fail, or compare the report and the plan for generated records under old codes and under
 present ones. The report's order to chase is tested by replaying the forecast with each order in
 time. test/run.py forecasts and plans 2,000 supplies for a year, with half of them borrowing daily,
-which takes under ten seconds a run. It also matches receipts to 250,000 deliveries on one line, and
-plans to chase as many.
+which takes under ten seconds a run. It also matches receipts to 250,000 deliveries on one line,
+plans to chase as many, and finds a supply's records among 1,400,000 old codes.

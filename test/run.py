@@ -1,6 +1,7 @@
 #!/usr/bin/env python3
 # Runs the built program, $PROGRAM, against a real HTTP server that stands in for both services:
-# on a small storeroom, on a large one for a whole year, and on lines with very many deliveries.
+# on a small storeroom, on a large one for a whole year, on lines with very many deliveries, and on a
+# supply with very many old codes.
 import datetime
 import http.server
 import json
@@ -203,7 +204,22 @@ def long_plan(count=250_000, daily=687):
     ] + [f"{day(363)} {supply} Order 2 boxes (100 items) by {day(0)}"]
 
 
+# The item nearly fills a page of 16 MiB. Every tenth old code has a lot of one, and the last has the usage.
+def many_old_codes(count=1_400_000):
+    codes = [f"X{n}" for n in range(count)]
+    lists["/items"] = [{"code": "GLV", "name": "Gloves", "old_codes": codes}]
+    lists["/usage"] = daily_usage(codes[-1], count // 100)
+    lists["/lots"] = [{"id": code, "item": code, "quantity": 1, "unit": "each"} for code in codes[::10]]
+    lists["/order-lines"] = []
+    lists["/receipts"] = {}
+
+    assert plan("--weeks", "52") == [
+        f"{day(10)} GLV Gloves short from {day(10)} Order {354 * count // 100:,} items"
+    ]
+
+
 small_storeroom()
 large_storeroom()
 long_order_line()
 long_plan()
+many_old_codes()
