@@ -130,24 +130,30 @@ refuses bad ones and doesn't panic is only tested.
 - Only tested: the addresses that are called, that every page's records are kept and every order's
   receipts joined, and that an error exits with 3. Nothing can check that a server's lists are true.
 
-**Stock and orders**
+**Each supply's records**
 - Each supply has just the lots and order lines under its present and old codes, counted by its own pack
   sizes, and its lots keep their expiry dates. It keeps its item's present code, pack sizes and lead time.
 - No lot or order line counts for two supplies.
 - A supply's substitutes are just the items that it names, by a present or an old code. Their order is
   only tested.
-- Up to a listed delivery's quantity, what's booked in under its id is never counted on again,
-  whatever the supplier calls delivered. Just that much moves from the promise to what's delivered. The
-  next three points hold of the line after that move.
-- Each order line has all of its own receipts taken off, and no others. What's still to come is what
-  was ordered (or sent, if that's more) less those.
-- Whichever promises an unrecorded receipt was for, no more is counted on than is still to come, by any
-  day and for any expiry. This takes it that what the supplier calls delivered was booked in first (see
-  the limit above).
-- What's due by each day is exactly what was promised from today to then, less unrecorded receipts and
-  any excess over the order that overdue promises don't explain. No delivery is larger, or keeps longer,
-  than promised. How much sooner one is taken to expire after an unrecorded receipt is only tested.
-- A part that's overdue, or may have come already, has the expiry of a promise for its date.
+
+**What's still to come**
+- What's booked in under a listed delivery's id counts as delivered, up to that delivery's quantity, and
+  is never counted on again. Below, an *unrecorded* receipt is whatever else has been booked in on a
+  line, beyond what the supplier calls delivered.
+- What's still to come on a line is what was ordered (or sent, if that's more), less all of its own
+  receipts and no others.
+- The forecast counts on exactly what's promised for today or later, less two things: unrecorded
+  receipts, and any excess of promises over the order. That excess comes off overdue promises first.
+- Whichever delivery an unrecorded receipt was for, the forecast counts on no more than is still to come,
+  and on nothing sooner or for longer. This takes it that what the supplier calls delivered was booked in
+  first (see the limits above). It doesn't hold of the parts to chase: an overdue or undated one may be
+  the very one that came.
+- No delivery is taken to be larger, or to keep longer, than promised. A part that's overdue, or "may have
+  come already", has the expiry of a promise for its date.
+- Only tested: which parts are marked "may have come already", the expiry of an undated part, and how
+  much sooner a delivery is taken to expire after an unrecorded receipt. That last guess can give a
+  needless shortage and order.
 
 **The forecast,** for the demand that it's given
 - All that's covered comes from a lot or a due delivery that has arrived and hasn't expired, earliest
@@ -166,13 +172,13 @@ refuses bad ones and doesn't panic is only tested.
 - Only tested: the choice of order to chase, the codes that are named as left out, and putting all this
   into words and tables.
 
-**The plan,** for the demand and the undelivered parts that it's given
+**The plan,** if the demand and the parts still to come were worked out rightly (see above)
 - If all of it arrives on its "Needed by" date, the other due deliveries come as promised and new stock
   keeps, then each supply's own stock meets every day's need.
 - With one pack fewer in a new order, some day would fall short. The order is needed by a day that the
   chases leave short, and is in the supply's cases, or else its boxes, or else single items.
 - No part is chased twice, or counted on its promised date as well. None is chased that has expired, is
-  already due by then, or may have come already.
+  already due by then, or is marked "may have come already".
 - Only tested: which part is chased first, that none is chased before it's needed, that all that can be
   chased are before ordering, the date to order by, and putting the plan into its table.
 
@@ -181,5 +187,5 @@ command, with no substitutes or plan, on fake servers that send only what's aske
 those servers fail, or compare the report and the plan for generated records under old codes and under
 present ones. The report's order to chase is tested by replaying the forecast with each order in
 time. test/run.py forecasts and plans 2,000 supplies for a year, with half of them borrowing daily,
-which takes under ten seconds a run. It also matches receipts to 250,000 deliveries on one line,
-plans to chase as many, and finds a supply's records among 1,400,000 old codes.
+which takes under ten seconds a run, with 20 lots to each lender. It also matches receipts to 250,000
+deliveries on one line, plans to chase as many, and finds a supply's records among 1,400,000 old codes.
