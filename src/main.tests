@@ -885,6 +885,46 @@ test "a code that two items have doesn't stop the report if nothing carries it" 
   with Peers = sharing_a_code(each("H", "X")) { expect_report(0, []) }
 }
 
+// ## Weeks in which none was used
+
+fn use_of(day: Int, count: Int = 100) -> Text {
+  object("'id':'u{day}-{count}','item':'G',{amount(count, :each)},'date':'{date_text(day)}'")
+}
+
+// 100 on each of days -28 to -22.
+fn oldest_week() -> List<Text> { usage_of(["G"])[21..] }
+
+fn only_g(stock: Int, take usage: List<Text>) -> Servers {
+  storeroom_of([item_of("G")], [lot_of("G", stock)], usage)
+}
+
+const averaged_g = "Averaged without its unused weeks: G"
+
+test "three weeks with no stock don't lower the demand" with Peers = only_g(1100, oldest_week()) {
+  expect_report(1, [short_row(11, 41, "11", "G", "3,100", order_more), averaged_g])
+  expect_plan(1, [plan_row(11, 11, "Order 4 cases (4,000 items)", code: "G")])
+}
+
+test "three days of use in one week are enough to leave out the unused weeks" {
+  with Peers = only_g(1000, [use_of(-3), use_of(-2), use_of(-1)]) {
+    expect_report(1, [short_row(26, 41, "26", "G", "800", order_more), averaged_g])
+  }
+}
+
+test "a record for 0, a second one for a day, or a day of another week isn't a third day" {
+  usage: List<Text> = match each(0..3) {
+    0 => [use_of(-3, 0), use_of(-2), use_of(-1)]
+    1 => [use_of(-2, 99), use_of(-2), use_of(-1)]
+    else => [use_of(-8), use_of(-7), use_of(-6)]
+  }
+
+  with Peers = only_g(1000, usage) { expect_report(0, []) }
+}
+
+test "a week with any use is averaged" with Peers = only_g(1000, oldest_week() + [use_of(-1, 20)]) {
+  expect_report(1, [short_row(19, 41, "19", "G", "1,160", order_more), averaged_g])
+}
+
 // ## The whole command against a model that follows single items
 
 type Code = gauze | tubing
