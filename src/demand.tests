@@ -31,3 +31,34 @@ test "the same number of weeks needs just what was used" (weeks: Weeks, uses: Li
 
   expect usage.project(weeks).sum() == totals.sum()
 }
+
+type Few = Int where 0 <= it <= 2
+type Gap = Int where 0 <= it <= 12
+
+// The latest week is first, and each has its latest day first.
+fn usage_in(past: [[Few; 7]]) -> Usage {
+  var usage = Usage(past.size)
+  for week, days in past {
+    for ago, used in days { usage.record(-1 - 7 * week - ago, used) }
+  }
+
+  usage
+}
+
+test "weeks without a supply don't change its demand, unless it's seldom used" (
+  samples: [([Few; 7], Gap); 4],
+) {
+  var with_gaps = List<[Few; 7]>()
+  for (days, gap) in samples {
+    with_gaps.push(days)
+    with_gaps.grow_by(gap, [0; 7])
+  }
+
+  // A forecast for as many weeks as are averaged needs just what was used in them.
+  in_stock = with_gaps.filter(days => days.sum() > 0)
+  is_seldom_used = in_stock.all(days => days.count(used => used > 0) < 3)
+  averaged = if is_seldom_used { with_gaps } else { in_stock }
+  needs = usage_in(with_gaps).project(averaged.size)
+  expect needs.sum() == in_stock.sum(days => days.sum())
+  expect needs == usage_in(averaged).project(averaged.size)
+}
