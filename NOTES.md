@@ -25,11 +25,12 @@
    there are no packs, that supply's own stock would fall short.
 10. `--plan` changes neither the report above the plan nor the exit code.
 11. The report and the plan are the same whether a supply's records carry its old code or its new one.
+12. Leaving out unused weeks never lowers a supply's running total of demand, and changes no other
+    supply's.
 
 ## Other rules
 - Today is the machine's local date, or that of `TZ`. All of today's demand is taken to be still ahead.
-- Each weekday needs that weekday's average over the past weeks. A supply that was new or out of stock
-  in those weeks is therefore underestimated.
+- Each weekday needs that weekday's average over the weeks that are averaged (see README.md).
 - A delivery covers the day that it's promised for, and a lot the day that it expires.
 - A promise whose date has passed covers nothing, and is offered for chasing.
 - Demand that goes unmet isn't carried over to the next day.

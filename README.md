@@ -30,6 +30,26 @@ Quantities are printed in single items. `--weeks` says how far to look ahead (6 
 | 3 | A server failed or sent bad data, or the storeroom lists no items, so there's no report |
 | 4 | The report couldn't be written |
 
+## Weeks in which none was used
+The records can't say why a week went unused, so there's one simple rule. Weeks count back from
+yesterday. If some of a supply was used on three or more days of one week of the history, any weeks in
+which none was used are left out of its average.
+
+**A partly used week still lowers the average,** so a supply that ran out or was new in midweek is
+underestimated, and a false all-clear is possible. The same goes for the unused weeks of one that was
+never used on three days of a week. **A supply that's no longer wanted is overestimated,** until its last
+such week has left the history.
+
+## The lines at the end of the report
+They come in this order, before any plan. Each is printed only if it names something, and none changes
+the exit code. Supplies are sorted by present code.
+
+| Line | What it names |
+|-|-|
+| No recent usage, so no demand was forecast | A supply of which none was used in the history |
+| Not among the storeroom's items, so left out | A code in some record that's no item's present or old code |
+| Averaged without its unused weeks | A supply that had weeks left out of its average |
+
 ## The plan
 `--plan` prints the usual report, a blank line, and then what to chase, what to order, and by when. It
 doesn't change the exit code. With nothing to do, the plan is the line "Nothing to chase or order."

@@ -17,7 +17,10 @@ test "a supply that's seldom used is needed as often as before" {
   expect usage.project(1) == [0, 1, 0, 0, 0, 0, 0]
 }
 
-test "the same number of weeks needs just what was used" (weeks: Weeks, uses: List<(u16, u32)>) {
+test "as many weeks as are averaged need just what was used" (
+  weeks: Weeks,
+  uses: List<(u16, u32)>,
+) {
   var usage = Usage(weeks), totals = [0; 7]
   for (ago, used) in uses {
     days_ago = Int(ago) % (7 * weeks)
@@ -29,7 +32,7 @@ test "the same number of weeks needs just what was used" (weeks: Weeks, uses: Li
     }
   }
 
-  expect usage.project(weeks).sum() == totals.sum()
+  expect usage.project(usage.averaged_weeks()).sum() == totals.sum()
 }
 
 type Few = Int where 0 <= it <= 2
@@ -61,4 +64,5 @@ test "weeks without a supply don't change its demand, unless it's seldom used" (
   needs = usage_in(with_gaps).project(averaged.size)
   expect needs.sum() == in_stock.sum(days => days.sum())
   expect needs == usage_in(averaged).project(averaged.size)
+  expect usage_in(with_gaps).has_weeks_left_out() == (averaged != with_gaps)
 }

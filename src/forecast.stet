@@ -10,7 +10,8 @@ part proofs/forecast
 pub data Supply {
   code: Text,
   name: Text = "",
-  needs: List<Units>,  // one for each day from today
+  needs: List<Units>,                // one for each day from today
+  has_weeks_left_out: Bool = false,  // The needs were averaged without the unused weeks.
   lots: List<Batch> = [],
   incoming: List<Incoming> = [],
   substitutes: List<Size> = [],  // positions in the list of supplies, with the preferred one first

@@ -780,7 +780,11 @@ test "a code is left out unless it's listed as an old one, spelled exactly alike
     item_of("G", "['X ','']"),
   )
   with Peers = renumbered_three_days_ago(item) {
-    expect_report(0, ["Not among the storeroom's items, so left out: X"])
+    expect_report(1, [
+      short_row(26, 41, "26", "G", "800", order_more),
+      "Not among the storeroom's items, so left out: X",
+      averaged_g,
+    ])
   }
 }
 
@@ -1079,6 +1083,15 @@ fn SampleLine.singles(self) -> List<Single> {
   coming[struck.size..].map(single => Single { ..single, last_day: min(single.last_day, limit) })
 }
 
+fn World.weeks_averaged(self, code: Code) -> Int {
+  dates = @usage.filter(used => used.code == code and used.count > 0).map(used => Int(used.date))
+  days_used = List.filled_by(@history, week => {
+    Set.of(dates.filter(date => -7 * (week + 1) <= date < -7 * week)).size
+  })
+
+  if days_used.any(days => days >= 3) { days_used.count(days => days > 0) } else { @history }
+}
+
 fn World.needs_through(self, code: Code, last_day: Int) -> Int {
   var total = 0
   for day in 0..=last_day {
@@ -1089,7 +1102,7 @@ fn World.needs_through(self, code: Code, last_day: Int) -> Int {
     }
   }
 
-  total.ceil_div(@history)
+  total.ceil_div(@weeks_averaged(code))
 }
 
 // Returns each shortage's first day, last day and size.

@@ -24,18 +24,30 @@ pub fn make(inventory: Inventory, period: Period, with_plan: Bool = false) -> Re
   outcomes = forecast.play(inventory.supplies, days)
   short_count = outcomes.count(outcome => outcome.short.any(missing => missing > 0))
   total = inventory.supplies.size.with_noun("supply", "supplies")
-  unused = inventory.supplies.filter(supply => supply.needs.all(need => need == 0))
 
   sections: List<Text> = [
     "From {period.today} through {period.date_of(days - 1)}, {short_count} of {total} will run short.\n",
     shortage_table(inventory.supplies, outcomes, period),
     loan_table(inventory.supplies, outcomes, period),
-    code_list("No recent usage, so no demand was forecast", unused.map(supply => copy supply.code)),
-    code_list("Not among the storeroom's items, so left out", inventory.unknown_codes),
+    cautions(inventory),
     if with_plan { plan_table(inventory.supplies, outcomes, period) } else { "" },
   ]
-  text = sections.filter(section => not section.is_empty()).join("\n")
-  Report { text, has_shortage: short_count > 0 }
+  Report { text: join_sections(sections), has_shortage: short_count > 0 }
+}
+
+fn join_sections(sections: [Text]) -> Text {
+  sections.filter(section => not section.is_empty()).join("\n")
+}
+
+// Names what the forecast left out, or may have got wrong.
+fn cautions(inventory: Inventory) -> Text {
+  unused = codes_where(inventory.supplies, supply => supply.needs.all(need => need == 0))
+  with_gaps = codes_where(inventory.supplies, supply => supply.has_weeks_left_out)
+  join_sections([
+    code_list("No recent usage, so no demand was forecast", unused),
+    code_list("Not among the storeroom's items, so left out", inventory.unknown_codes),
+    code_list("Averaged without its unused weeks", with_gaps),
+  ])
 }
 
 fn shortage_table(all: [Supply], outcomes: [Outcome], period: Period) -> Text {
@@ -150,6 +162,10 @@ fn dated_table(
 }
 
 fn title(supply: Supply) -> Text { "{supply.code} {supply.name}" }
+
+fn codes_where(all: [Supply], is_named: fn(Supply) -> Bool) -> List<Text> {
+  all.filter(is_named).map(supply => copy supply.code)
+}
 
 fn code_list(heading: Str, codes: [Text]) -> Text {
   if codes.is_empty() {

@@ -332,6 +332,7 @@ pub fn combine(records: Records, lines: [Line], period: Period) -> Inventory {
       code: item.code,
       name: item.name,
       needs: usage[at].project(period.weeks_ahead),
+      has_weeks_left_out: usage[at].has_weeks_left_out(),
       lots: lots[at],
       incoming: incoming[at],
       substitutes: catalog.find_all(item.substitutes),
