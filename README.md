@@ -175,6 +175,12 @@ refuses bad ones and doesn't panic is only tested.
   much sooner a delivery is taken to expire after an unrecorded receipt. That last guess can give a
   needless shortage and order.
 
+**Demand**
+- A supply's running total of demand is never less than the average of the whole history would give. If
+  no weeks were left out, it's exactly that, rounded up.
+- Only tested: finding a supply's past usage under its codes, adding it up by weekday, which weeks are
+  left out and how much that adds, and finding today's date.
+
 **The forecast,** for the demand that it's given
 - All that's covered comes from a lot or a due delivery that has arrived and hasn't expired, earliest
   expiry first, and no unit is used twice. An undated or overdue order covers nothing.
@@ -182,8 +188,6 @@ refuses bad ones and doesn't panic is only tested.
   borrows. So lending never costs it anything, up to the forecast's last day.
 - It only borrows from its approved substitutes, and is only left short when none of them can spare a
   unit. Which one lends first, and who gets a scarce one, is only tested.
-- Only tested: finding a supply's past usage under its codes, turning that into demand, and finding
-  today's date.
 
 **The report**
 - Every short day is in one shortage. A shortage begins and ends on a short day, its size is what
