@@ -929,6 +929,35 @@ test "a week with any use is averaged" with Peers = only_g(1000, oldest_week() +
   expect_report(1, [short_row(19, 41, "19", "G", "1,160", order_more), averaged_g])
 }
 
+// G has no usage, and 500 that expired yesterday. An order of 5,000 is 30 days overdue.
+fn unused_and_on_order() -> Servers {
+  Servers {
+    items: [item_of("G")],
+    lots: [lot_of("G", 500, expires: -1)],
+    usage: [],
+    open_lines: [order_of("PO-1", 5000, -30).replace("GLV", "G")],
+  }
+}
+
+const unused_g = "No recent usage, so no demand was forecast: G"
+
+test "a supply that's been out of stock for the whole history is named if it's on order" {
+  with Peers = unused_and_on_order() {
+    expect_report(0, [unused_g, "Out of stock and on order, with no recent usage: G"])
+  }
+}
+
+test "an unused supply isn't named again if it has stock, or nothing is still to come" {
+  var servers = unused_and_on_order()
+  match each(0..3) {
+    0 => servers.lots = [lot_of("G", 500, expires: 0)]
+    1 => servers.open_lines.clear()
+    else => servers.receipts.push(receipt_of(none, 5000))
+  }
+
+  with Peers = take servers { expect_report(0, [unused_g]) }
+}
+
 // ## The whole command against a model that follows single items
 
 type Code = gauze | tubing
