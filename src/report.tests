@@ -171,3 +171,38 @@ test "the order to chase is the one that would help most" (
     }
   }
 }
+
+// ## What an all-clear has to mention
+
+fn names_under(heading: Str, text: Str) -> List<Text> {
+  line = text.lines().first_where(each => each.starts_with("{heading}: ")) else return []
+  line[heading.size + 2..].split_text(", ").map(name => copy name)
+}
+
+type OneOrNone = Int where 0 <= it <= 1
+type NearDay = Int where -1 <= it <= 1
+
+data SampleStock { weekly_need: OneOrNone, lots: [(OneOrNone, NearDay); 2], order: SamplePart? }
+
+fn SampleStock.supply(self, code: Str) -> Supply {
+  var supply = Supply { code, needs: [0, 0, 0, 0, 0, 0, @weekly_need] }
+  for (left, expires) in @lots { supply.lots.push(Batch { left, expires }) }
+  if @order is some(part) { supply.incoming.push(part.on_line(1)) }
+  supply
+}
+
+test "a supply is pointed out if it's on order, has no demand, and couldn't be used today" (
+  samples: [SampleStock; 3],
+) {
+  var all = List<Supply>(), expected = List<Text>()
+  for at, sample in samples {
+    all.push(Supply { ..sample.supply("S{at}"), substitutes: [(at + 1) % 3] })
+    asked_for_one = Supply { code: "", needs: [1], lots: all[at].lots }
+    if sample.weekly_need == 0 and sample.order is not none and asked_for_one.short_alone() == [1] {
+      expected.push("S{at}")
+    }
+  }
+
+  text = make(Inventory { supplies: all, unknown_codes: [] }, period).text
+  expect names_under("Out of stock and on order, with no recent usage", text) == expected
+}
