@@ -64,6 +64,8 @@
 - Supplies with no recent usage, and codes that are no item's present or old code, are named at the end
   of the report. Such a code doesn't change the exit code, since one retired code mustn't stop every
   report.
+- For "Out of stock and on order", anything still to come includes what's undated, what has expired, and
+  what the supplier calls delivered but isn't booked in. A delivery that's due today isn't yet stock.
 - The servers' APIs are the ones that README.md defines.
 - One bad record stops the whole report: a repeated id, an id that isn't text, a negative quantity, a
   pack of unknown size, more than a trillion items, a lead time that isn't a whole number from 0 to 365,

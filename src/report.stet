@@ -41,12 +41,18 @@ fn join_sections(sections: [Text]) -> Text {
 
 // Names what the forecast left out, or may have got wrong.
 fn cautions(inventory: Inventory) -> Text {
-  unused = codes_where(inventory.supplies, supply => supply.needs.all(need => need == 0))
-  with_gaps = codes_where(inventory.supplies, supply => supply.has_weeks_left_out)
+  all = inventory.supplies
+  unused = codes_where(all, supply => not supply.has_demand())
+  with_gaps = codes_where(all, supply => supply.has_weeks_left_out)
+  awaited = codes_where(all, supply => {
+    not supply.has_demand() and supply.is_out_of_stock() and not supply.incoming.is_empty()
+  })
+
   join_sections([
     code_list("No recent usage, so no demand was forecast", unused),
     code_list("Not among the storeroom's items, so left out", inventory.unknown_codes),
     code_list("Averaged without its unused weeks", with_gaps),
+    code_list("Out of stock and on order, with no recent usage", awaited),
   ])
 }
 
