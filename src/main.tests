@@ -958,6 +958,23 @@ test "an unused supply isn't named again if it has stock, or nothing is still to
   with Peers = take servers { expect_report(0, [unused_g]) }
 }
 
+// ## Lead times that reach past the forecast
+
+fn with_slow_g(lead_days: Int, take usage: List<Text>) -> Servers {
+  only_g(4500, usage).with_item(with_lead_time(item_of("G"), "{lead_days}"))
+}
+
+const slow_g = "Lead time reaches past the forecast, so try more --weeks: G"
+
+test "a supply is named if an order placed today would come after the forecast's last day" {
+  with Peers = with_slow_g(each(42, 60), usage_of(["G"])) { expect_report(0, [slow_g]) }
+}
+
+test "a lead time isn't named if it's within the forecast, or there's no demand" {
+  with Peers = with_slow_g(41, usage_of(["G"])) { expect_report(0, []) }
+  with Peers = with_slow_g(60, []) { expect_report(0, [unused_g]) }
+}
+
 // ## The whole command against a model that follows single items
 
 type Code = gauze | tubing
