@@ -206,3 +206,20 @@ test "a supply is pointed out if it's on order, has no demand, and couldn't be u
   text = make(Inventory { supplies: all, unknown_codes: [] }, period).text
   expect names_under("Out of stock and on order, with no recent usage", text) == expected
 }
+
+type FewDays = Int where 0 <= it <= 23
+type FewWeeks = Int where 1 <= it <= 3
+
+test "there's never a silent all-clear if waiting a day to order would leave me short" (
+  days_of_stock: FewDays,
+  lead_days: FewDays,
+  weeks_ahead: FewWeeks,
+) {
+  needs = List.filled(7 * weeks_ahead, units.Units(1))
+  supply = Supply { code: "A", needs, lots: [Batch { left: days_of_stock }], lead_days }
+  inventory = Inventory { supplies: [supply], unknown_codes: [] }
+  report = make(inventory, Period { ..period, weeks_ahead })
+  named = names_under("Lead time reaches past the forecast, so try more --weeks", report.text)
+  if lead_days >= days_of_stock { expect report.has_shortage or named == ["A"] }
+  expect named.is_empty() == (lead_days < needs.size)
+}
