@@ -66,6 +66,7 @@
   report.
 - For "Out of stock and on order", anything still to come includes what's undated, what has expired, and
   what the supplier calls delivered but isn't booked in. A delivery that's due today isn't yet stock.
+- The longest forecast is 364 days, so a lead time of 364 or 365 reaches past it whatever `--weeks` is.
 - The servers' APIs are the ones that README.md defines.
 - One bad record stops the whole report: a repeated id, an id that isn't text, a negative quantity, a
   pack of unknown size, more than a trillion items, a lead time that isn't a whole number from 0 to 365,

@@ -50,6 +50,7 @@ the exit code. Supplies are sorted by present code.
 | Not among the storeroom's items, so left out | A code in some record that's no item's present or old code |
 | Averaged without its unused weeks | A supply that had weeks left out of its average |
 | Out of stock and on order, with no recent usage | A supply with no recent usage, no unexpired stock of its own, and anything still to come. It gets no demand, so neither the report nor the plan chases its order |
+| Lead time reaches past the forecast, so try more --weeks | A supply with demand, whose `lead_days` is at least the number of days forecast. It may be too late to order, even if the plan has nothing to do |
 
 ## The plan
 `--plan` prints the usual report, a blank line, and then what to chase, what to order, and by when. It

@@ -310,10 +310,13 @@ test "an impossible lot is an error" {
 
 fn with_lead_time(item: Str, days: Str) -> Text { item.replace("}", ",\"lead_days\":{days}}") }
 
-test "a lead time doesn't change the report" {
-  with Peers = Servers { items: [with_lead_time(gloves, each("0", "365", "null"))] } {
+test "a lead time changes nothing in the report but the line that names it" {
+  caution = "\nLead time reaches past the forecast, so try more --weeks: GLV\n"
+  (days, ending) = each(("0", ""), ("365", caution), ("null", ""))
+  with Peers = Servers { items: [with_lead_time(gloves, days)] } {
     with_servers(() => {
-      expect run_command(two_weeks) == CommandResult { exit_code: 1, stdout: before_delivery }
+      stdout = "{before_delivery}{ending}"
+      expect run_command(two_weeks) == CommandResult { exit_code: 1, stdout }
     })
   }
 }

@@ -29,7 +29,7 @@ pub fn make(inventory: Inventory, period: Period, with_plan: Bool = false) -> Re
     "From {period.today} through {period.date_of(days - 1)}, {short_count} of {total} will run short.\n",
     shortage_table(inventory.supplies, outcomes, period),
     loan_table(inventory.supplies, outcomes, period),
-    cautions(inventory),
+    cautions(inventory, days),
     if with_plan { plan_table(inventory.supplies, outcomes, period) } else { "" },
   ]
   Report { text: join_sections(sections), has_shortage: short_count > 0 }
@@ -40,7 +40,7 @@ fn join_sections(sections: [Text]) -> Text {
 }
 
 // Names what the forecast left out, or may have got wrong.
-fn cautions(inventory: Inventory) -> Text {
+fn cautions(inventory: Inventory, days: Int) -> Text {
   all = inventory.supplies
   unused = codes_where(all, supply => not supply.has_demand())
   with_gaps = codes_where(all, supply => supply.has_weeks_left_out)
@@ -48,11 +48,16 @@ fn cautions(inventory: Inventory) -> Text {
     not supply.has_demand() and supply.is_out_of_stock() and not supply.incoming.is_empty()
   })
 
+  slow = codes_where(all, supply => {
+    supply.has_demand() and supply.lead_days is some(lead) and lead >= days
+  })
+
   join_sections([
     code_list("No recent usage, so no demand was forecast", unused),
     code_list("Not among the storeroom's items, so left out", inventory.unknown_codes),
     code_list("Averaged without its unused weeks", with_gaps),
     code_list("Out of stock and on order, with no recent usage", awaited),
+    code_list("Lead time reaches past the forecast, so try more --weeks", slow),
   ])
 }
 
