@@ -978,6 +978,65 @@ test "a lead time isn't named if it's within the forecast, or there's no demand"
   with Peers = with_slow_g(60, []) { expect_report(0, [unused_g]) }
 }
 
+// ## Promises that don't add up
+
+fn promised_twice(ordered: Int, delivered: Int) -> Servers {
+  deliveries = [delivery_of(none, 3500, 2, expires: 12), delivery_of(none, 3500, 10)]
+  hundred_a_day(1000, [line_of(ordered, delivered, deliveries)])
+}
+
+const promised_more = "Promised more than was ordered, so check the dates"
+
+test "a line is named if its deliveries and what's delivered are more than was ordered" {
+  (ordered, delivered) = each((3500, 0), (7000, 1))
+  with Peers = promised_twice(ordered, delivered) {
+    expect_report(0, ["{promised_more}: PO-1 line 1"])
+  }
+}
+
+test "a line isn't named if its promises add up, or it lists no deliveries" {
+  with Peers = promised_twice(7000, 0) { expect_all_clear() }
+  with Peers = hundred_a_day(5000, [line_of(100, 200, [])]) { expect_all_clear() }
+}
+
+test "the lines that end the report keep their order, and come before any plan" {
+  excess = [delivery_of(none, 2, 1)]
+  var servers = storeroom_of(
+    [with_lead_time(item_of("G", "['GLV']"), "60"), item_of("B"), item_of("A")],
+    [lot_of("G", 5000)],
+    oldest_week(),
+  )
+  servers.open_lines = [
+    line_of(1, 0, excess, "PO-2", line: 1).replace("GLV", "B"),
+    line_of(1, 0, excess, "PO-1", line: 10).replace("GLV", "A"),
+    line_of(1, 0, excess, "PO-1", line: 9),
+    line_of(1, 0, excess, "PO-1", line: 1).replace("GLV", "RETIRED"),
+  ]
+  stdout = """
+    From 2027-03-01 through 2027-04-11, 0 of 3 supplies will run short.
+
+    No recent usage, so no demand was forecast: A, B
+
+    Not among the storeroom's items, so left out: RETIRED
+
+    Averaged without its unused weeks: G
+
+    Out of stock and on order, with no recent usage: A, B
+
+    Lead time reaches past the forecast, so try more --weeks: G
+
+    Promised more than was ordered, so check the dates: PO-1 line 9, PO-1 line 10, PO-2 line 1
+
+    """
+  with Peers = take servers {
+    with_servers(() => {
+      expect run_command("") == CommandResult { stdout }
+      expect run_command("--plan")
+        == CommandResult { stdout: "{stdout}\nNothing to chase or order.\n" }
+    })
+  }
+}
+
 // ## The whole command against a model that follows single items
 
 type Code = gauze | tubing
