@@ -1263,6 +1263,25 @@ test "the printed shortages are those of a model" (world: World) {
   }
 }
 
+test "just the lines that can't all come as promised are named, whatever's booked in" (
+  world: World,
+) {
+  var names = List<Text>()
+  for at in [0, 2, 1, 3] {
+    line = world.lines[at]
+    if line.promises.sum(promise => promise.count) > line.ordered - line.delivered {
+      names.push("PO {at % 2} line {at / 2 + 1}")
+    }
+  }
+
+  expected: Text? = if names.is_empty() { none } else { "{names.join(", ")}\n" }
+  with Peers = world.servers() {
+    with_servers(() => {
+      expect run_command("").stdout.cut_text("{promised_more}: ").1 == expected
+    })
+  }
+}
+
 fn World.with_present_codes(take self) -> World {
   for edit lot in @lots { lot.age = :present }
   for edit used in @usage { used.age = :present }
