@@ -36,7 +36,6 @@
 - Demand that goes unmet isn't carried over to the next day.
 - A shortage lasts until a day's need is met in full. A day with no need doesn't end it. A supply's
   later shortages say "again" in place of their days of cover.
-- Any excess of promises over the order comes off the earliest promises.
 - Where receipts are matched by their line's total, what the supplier hasn't recorded yet comes off the
   earliest promises from today on. As much of that as an overdue promise would explain is offered for
   chasing, as "may have come already". The line's other deliveries are taken to keep no longer than the
@@ -61,9 +60,6 @@
 - Lots, usage, order lines and substitutes under an item's old codes are that item's, and are counted by
   its present pack sizes. Its present code names it, and decides the order of rows and any ties.
 - An item that lists an old code twice, or its own code as an old one, has its records counted once.
-- Supplies with no recent usage, and codes that are no item's present or old code, are named at the end
-  of the report. Such a code doesn't change the exit code, since one retired code mustn't stop every
-  report.
 - For "Out of stock and on order", anything still to come includes what's undated, what has expired, and
   what the supplier calls delivered but isn't booked in. A delivery that's due today isn't yet stock.
 - The longest forecast is 364 days, so a lead time of 364 or 365 reaches past it whatever `--weeks` is.

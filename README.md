@@ -51,6 +51,11 @@ the exit code. Supplies are sorted by present code.
 | Averaged without its unused weeks | A supply that had weeks left out of its average |
 | Out of stock and on order, with no recent usage | A supply with no recent usage, no unexpired stock of its own, and anything still to come. It gets no demand, so neither the report nor the plan chases its order |
 | Lead time reaches past the forecast, so try more --weeks | A supply with demand, whose `lead_days` is at least the number of days forecast. It may be too late to order, even if the plan has nothing to do |
+| Promised more than was ordered, so check the dates | A supply's order line, as "PO-1 line 1", that lists deliveries, where they and `delivered` add up to more than `ordered`. Lines are sorted by order and then line number |
+
+**Promises that exceed the order can still give a false all-clear.** Nothing says which of them is stale,
+so the excess comes off the earliest, and the later ones are believed, with their expiry. If only an
+earlier one comes, and it expires sooner, the supply may run short.
 
 ## The plan
 `--plan` prints the usual report, a blank line, and then what to chase, what to order, and by when. It

@@ -52,12 +52,14 @@ fn cautions(inventory: Inventory, days: Int) -> Text {
     supply.has_demand() and supply.lead_days is some(lead) and lead >= days
   })
 
+  overpromised = inventory.overpromised.map(((order, line)) => "{order} line {line}")
   join_sections([
     code_list("No recent usage, so no demand was forecast", unused),
     code_list("Not among the storeroom's items, so left out", inventory.unknown_codes),
     code_list("Averaged without its unused weeks", with_gaps),
     code_list("Out of stock and on order, with no recent usage", awaited),
     code_list("Lead time reaches past the forecast, so try more --weeks", slow),
+    code_list("Promised more than was ordered, so check the dates", overpromised),
   ])
 }
 

@@ -31,6 +31,10 @@ pub fn Delivery.has_id(self) -> Bool { @id is some(id) and not id.is_empty() }
 
 pub fn Line.label(self) -> Text { "order {@order} line {@line}" }
 
+pub fn Line.is_overpromised(self) -> Bool {
+  not @deliveries.is_empty() and @deliveries.sum(each => each.quantity) > @ordered - @delivered
+}
+
 // Returns an id that two of the line's deliveries share, if there is one.
 fn Line.repeated_id(self) -> Text? {
   claim (result is none) == has_distinct_ids(@deliveries)

@@ -13,8 +13,13 @@ part proofs/supplies
 pub data Period { today: Date, weeks_back: Weeks, weeks_ahead: Weeks }
 
 // `supplies` is in order of present code. `unknown_codes` were in some record, but no item has
-// them.
-pub data Inventory { supplies: List<Supply>, unknown_codes: List<Text> }
+// them. `overpromised` has the order and line number of each of the supplies' lines that promises
+// more than was ordered.
+pub data Inventory {
+  supplies: List<Supply>,
+  unknown_codes: List<Text>,
+  overpromised: List<(Text, Int)> = [],
+}
 
 pub data BadRecord { label: Text, reason: CountError }
 
@@ -341,7 +346,11 @@ pub fn combine(records: Records, lines: [Line], period: Period) -> Inventory {
     })
   }
 
-  Inventory { supplies, unknown_codes: catalog.unknown_codes.keys().sorted() }
+  overpromised = lines
+    .filter(line => catalog.positions.has(line.item) and line.is_overpromised())
+    .map(line => (copy line.order, line.line))
+    .sorted()
+  Inventory { supplies, unknown_codes: catalog.unknown_codes.keys().sorted(), overpromised }
 }
 
 fn lots_by_item(
