@@ -1037,6 +1037,19 @@ test "the lines that end the report keep their order, and come before any plan" 
   }
 }
 
+// ## One part and two shortages
+
+test "a later shortage is only offered a part if the earlier one leaves some of it" {
+  (count, has_some_left) = each((500, false), (501, true))
+  with Peers = hundred_a_day(500, [order_of("PO-1", 400, 10), order_of("PO-2", count, none)]) {
+    part: Text = "PO-2 line 1: {count} with no promised date"
+    expect_report(1, [
+      short_row(5, 9, "5", "GLV", "500", part),
+      short_row(14, 41, "again", "GLV", "2,800", if has_some_left { part } else { order_more }),
+    ])
+  }
+}
+
 // ## The whole command against a model that follows single items
 
 type Code = gauze | tubing
