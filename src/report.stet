@@ -66,14 +66,16 @@ fn cautions(inventory: Inventory, days: Int) -> Text {
 fn shortage_table(all: [Supply], outcomes: [Outcome], period: Period) -> Text {
   var rows = List<List<Text>>()
   for at, supply in all {
-    for earlier_count, shortage in shortages.find(supply.needs, outcomes[at].short) {
+    found = shortages.find(supply.needs, outcomes[at].short)
+    to_chase = shortages.parts_to_chase(found, outcomes[at].short, supply.incoming)
+    for earlier_count, shortage in found {
       rows.push([
         "{period.date_of(shortage.first)}",
         "{period.date_of(shortage.last)}",
         if earlier_count == 0 { "{shortage.first}" } else { "again" },
         title(supply),
         shortage.units.with_commas(),
-        advice(shortage.worth_chasing(outcomes[at].short, supply.incoming), period),
+        advice(to_chase[earlier_count].map(part => supply.incoming[part]), period),
       ])
     }
   }

@@ -76,12 +76,54 @@ pub fn find(needs: [Units], short: [Units]) -> List<Shortage> {
   found
 }
 
-// Returns the part that would cover most of the shortage if it came in time. Of equals, it's the
-// one that should be nearest to arriving.
-pub fn Shortage.worth_chasing(self, short: [Units], incoming: [Incoming]) -> Incoming? {
-  incoming
-    .filter(part => @covered_by(part, short) > 0)
-    .min_by(part => (-@covered_by(part, short), orders.distance(part.status)))
+// What the shortage lacks through the day that the part expires.
+spec fn wanted_of(shortage: Shortage, part: Incoming, short: [Units]) -> Int {
+  last = min(shortage.last, part.expires)
+  if 0 <= shortage.first <= last < short.size { short[shortage.first..last + 1].sum() } else { 0 }
+}
+
+// What the first `count` shortages would want of the part at `at`, where it's named for them.
+spec fn spoken_for(
+  found: [Shortage],
+  named: [Size?],
+  count: Int,
+  at: Int,
+  part: Incoming,
+  short: [Units],
+) -> Int {
+  decreases count
+
+  shortage = found.get(count - 1) else return 0
+  own = if named.get(count - 1) is some(some(chosen)) and chosen == at {
+    wanted_of(shortage, part, short)
+  } else {
+    0
+  }
+
+  own + spoken_for(found, named, count - 1, at, part, short)
+}
+
+// Returns the position in `incoming` of the part to chase for each shortage, if any would help.
+pub fn parts_to_chase(found: [Shortage], short: [Units], incoming: [Incoming]) -> List<Size?> {
+  claim result.size == found.size
+
+  // The harm to rule out is counting on one unit for two shortages. A part is only named if it
+  // would still have some units once it had covered the earlier shortages that it's named for.
+  claim every row, choice in result {
+    if choice is some(at) {
+      at < incoming.size
+        and spoken_for(found, result, row, at, incoming[at], short) < incoming[at].units
+    }
+  }
+
+  found.map(shortage => shortage.worth_chasing(short, incoming))
+}
+
+// Finds the part that would cover most of the shortage if it came in time. Of equals, it's the one
+// that should be nearest to arriving.
+fn Shortage.worth_chasing(self, short: [Units], incoming: [Incoming]) -> Size? {
+  best = try incoming.find_min_by(part => (-@covered_by(part, short), orders.distance(part.status)))
+  if @covered_by(incoming[best], short) > 0 { best } else { none }
 }
 
 fn Shortage.covered_by(self, part: Incoming, short: [Units]) -> Int {

@@ -11,12 +11,13 @@ fn part(count: Units, status: orders.Status) -> Incoming {
   Incoming { order: "PO-1", line: 1, units: count, status }
 }
 
+fn chased(parts: [Incoming]) -> Incoming? {
+  parts_to_chase([shortage], missing, parts)[0].map(at => parts[at])
+}
+
 test "the order that would cover the most is chased" {
-  expect shortage.worth_chasing(missing, [
-    part(1, :overdue(-2)),
-    part(40, :undated),
-    part(30, :due(6)),
-  ]) == part(40, :undated)
+  expect chased([part(1, :overdue(-2)), part(40, :undated), part(30, :due(6))])
+    == part(40, :undated)
 }
 
 test "of orders that would cover it all, the nearest is chased" {
@@ -27,9 +28,7 @@ test "of orders that would cover it all, the nearest is chased" {
     part(60, :overdue(-2)),
     part(50, :not_booked_in),
   ]
-  for count in 1..=parts.size {
-    expect shortage.worth_chasing(missing, parts[..count]) == parts[count - 1]
-  }
+  for count in 1..=parts.size { expect chased(parts[..count]) == parts[count - 1] }
 }
 
 test "of two parts that would help equally, the earlier is chased, whatever their kinds" {
@@ -47,23 +46,18 @@ test "of two parts that would help equally, the earlier is chased, whatever thei
   for at, nearer in nearest_first {
     for later in nearest_first[at + 1..] {
       pair = [part(50, nearer), part(50, later)]
-      expect shortage.worth_chasing(missing, pair) == pair[0]
-      expect shortage.worth_chasing(missing, pair.reversed()) == pair[0]
+      expect chased(pair) == pair[0]
+      expect chased(pair.reversed()) == pair[0]
     }
   }
 }
 
 test "an order that's already counted, or would have expired, isn't chased" {
   expired = Incoming { ..part(50, :overdue(-1)), expires: 2 }
-  expect shortage.worth_chasing(missing, [
-    part(50, :due(3)),
-    part(50, :due(4)),
-    part(50, :due(5)),
-    expired,
-  ]) is none
+  expect chased([part(50, :due(3)), part(50, :due(4)), part(50, :due(5)), expired]) is none
 }
 
 test "an order is chased if it's a day late, or good for just the first day" {
   helpful = each(part(50, :due(6)), Incoming { ..part(50, :undated), expires: 3 })
-  expect shortage.worth_chasing(missing, [helpful]) == helpful
+  expect chased([helpful]) == helpful
 }
