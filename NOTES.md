@@ -27,6 +27,7 @@
 11. The report and the plan are the same whether a supply's records carry its old code or its new one.
 12. Leaving out unused weeks never lowers a supply's running total of demand, and changes no other
     supply's.
+13. The report never counts on one unit to cover two shortages.
 
 ## Other rules
 - Today is the machine's local date, or that of `TZ`. All of today's demand is taken to be still ahead.
@@ -52,6 +53,10 @@
 - The report's order to chase is the supply's own undelivered part that would cover most of the shortage
   before it expires. Ties go to one that isn't booked in, then the earliest date, then one with no date.
   A part that's already used up by the shortage's last day, or expires before its first, is never named.
+- For a later shortage, a part counts only for the units left after what it would cover of the earlier
+  shortages that it's named for. It's still printed at its full size.
+- A shortage's dates and size are for if nothing is done. So chasing a promised part for one shortage can
+  leave less for the days after its promised date. The plan allows for that.
 - Only a supply's own orders are offered for chasing. So a shortage can say "none would help, so order
   more" while an overdue order of its substitute would cover it.
 - A line's undated units are one part, except that each delivery with an expiry is a part of its own.

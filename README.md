@@ -200,8 +200,10 @@ refuses bad ones and doesn't panic is only tested.
 - Every short day is in one shortage. A shortage begins and ends on a short day, its size is what
   those days and the ones between lack, and it's only ended by a day that's met in full.
 - A printed report exits with 0 just when the forecast has no short day, with or without `--plan`.
-- Only tested: the choice of order to chase, the codes that are named as left out, and putting all this
-  into words and tables.
+- A part is only named for a shortage if some of it would be left after covering the earlier shortages
+  that it's named for.
+- Only tested: which part is named, that one is named if any would help, the lines at the end of the
+  report, and putting all this into words and tables.
 
 **The plan,** if the demand and the parts still to come were worked out rightly (see above)
 - If all of it arrives on its "Needed by" date, the other due deliveries come as promised and new stock

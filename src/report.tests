@@ -152,7 +152,7 @@ fn worth_of(supply: Supply, at: Int, shortage: Shortage) -> Int {
   shortage.units - short_of(Supply { code: "", needs, incoming: [hurried.incoming[at]] }).sum()
 }
 
-test "the order to chase is the one that would help most" (
+test "the order to chase is the one that would help most, with what's left of it" (
   needs: [Few; 7],
   stock: Few,
   parts: [SamplePart; 3],
@@ -163,10 +163,14 @@ test "the order to chase is the one that would help most" (
 
   text = make(Inventory { supplies: [supply], unknown_codes: [] }, period).text
   rows = text.lines().filter(row => row.starts_with("2027"))
+  var left = parts.map(part => Int(part.units))
   for row, shortage in shortages.find(supply.needs, short_of(supply)) {
-    worths = List.filled_by(3, at => worth_of(supply, at, shortage))
+    worths = List.filled_by(3, at => min(worth_of(supply, at, shortage), left[at]))
     match [0, 1, 2].first_where(at => rows[row].contains("PO line {at}:")) {
-      some(at) => expect worths[at] > 0 and worths[at] == worths.max()
+      some(at) => {
+        expect worths[at] > 0 and worths[at] == worths.max()
+        left[at] -= worths[at]
+      }
       none => expect worths.max() == 0
     }
   }

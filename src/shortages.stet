@@ -91,16 +91,10 @@ spec fn spoken_for(
   part: Incoming,
   short: [Units],
 ) -> Int {
-  decreases count
-
-  shortage = found.get(count - 1) else return 0
-  own = if named.get(count - 1) is some(some(chosen)) and chosen == at {
-    wanted_of(shortage, part, short)
-  } else {
-    0
-  }
-
-  own + spoken_for(found, named, count - 1, at, part, short)
+  range_list(0, count).sum(row => {
+    is_named = named.get(row) is some(some(chosen)) and chosen == at
+    if is_named and found.get(row) is some(shortage) { wanted_of(shortage, part, short) } else { 0 }
+  })
 }
 
 // Returns the position in `incoming` of the part to chase for each shortage, if any would help.
@@ -116,7 +110,27 @@ pub fn parts_to_chase(found: [Shortage], short: [Units], incoming: [Incoming]) -
     }
   }
 
-  found.map(shortage => shortage.worth_chasing(short, incoming))
+  var named = List<Size?>(), left = copy incoming
+  for done, shortage in found {
+    invariant named.size == done and left.size == incoming.size
+    invariant every at, part in incoming {
+      left[at].expires == part.expires
+        and left[at].units == max(part.units - spoken_for(found, named, done, at, part, short), 0)
+    }
+
+    invariant every row, earlier in named {
+      if earlier is some(at) {
+        at < incoming.size
+          and spoken_for(found, named, row, at, incoming[at], short) < incoming[at].units
+      }
+    }
+
+    choice = shortage.worth_chasing(short, left)
+    if choice is some(at) { left[at].units -= shortage.covered_by(left[at], short) }
+    named.push(choice)
+  }
+
+  named
 }
 
 // Finds the part that would cover most of the shortage if it came in time. Of equals, it's the one

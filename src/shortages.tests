@@ -61,3 +61,12 @@ test "an order is chased if it's a day late, or good for just the first day" {
   helpful = each(part(50, :due(6)), Incoming { ..part(50, :undated), expires: 3 })
   expect chased([helpful]) == helpful
 }
+
+test "what's left of each part decides a later shortage, and equal parts are told apart" {
+  short: List<Units> = [30, 0, 30, 0, 30, 0, 30]
+  found = find(List.filled(7, 30), short)
+  expect parts_to_chase(found, short, [part(50, :overdue(-1)), part(25, :undated)])
+    == [0, 1, 0, none]
+  expect parts_to_chase(found, short, [part(30, :undated), part(30, :undated)])
+    == [0, 1, none, none]
+}
