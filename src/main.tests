@@ -1050,6 +1050,30 @@ test "a later shortage is only offered a part if the earlier one leaves some of 
   }
 }
 
+// ## Finding a bad record
+
+// L1 to L2500, on pages of 1,000, with one change to L2204.
+fn many_lots(right: Str, wrong: Str) -> Servers {
+  var lots = List.filled_by(2500, n => delivered_lot.replace("l3", "L{n + 1}"))
+  lots[2203] = lots[2203].replace(right, wrong)
+  Servers { lots, page_size: 1000 }
+}
+
+test "an unreadable lot is named by its id" with Peers = many_lots(":2,", ":-1,") {
+  expect_bad_data("in the lots, L2204 (page 3, record 204): quantity")
+}
+
+test "a lot whose id is unreadable is named by its place" with Peers = many_lots(`"L2204"`, "7") {
+  expect_bad_data("in the lots, page 3, record 204: id")
+}
+
+test "an unreadable delivery is named by its order and line" {
+  line = order_of("PO-1", 100, 2).replace(date_text(2), "soon")
+  with Peers = hundred_a_day(5000, [line]) {
+    expect_bad_data("in the order lines, PO-1 line 1 (page 1, record 1): deliveries[0].promised")
+  }
+}
+
 // ## The whole command against a model that follows single items
 
 type Code = gauze | tubing
