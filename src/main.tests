@@ -64,18 +64,20 @@ fn Servers.list(self, request: PeerRequest) -> List<Text>? {
     ("storeroom", ["GET", "lots"]) => @lots
     ("storeroom", ["GET", "usage"]) => {
       (first, last) = (try request.query.get("from"), try request.query.get("to"))
-      @usage.filter(used => first <= field(used, "date") <= last)
+      @usage.filter(used => first <= (field(used, "date") else first) <= last)
     }
     ("storeroom", ["GET", "receipts"]) => {
       order = try request.query.get("order")
-      @receipts.filter(received => field(received, "order") == order)
+      @receipts.filter(received => (field(received, "order") else order) == order)
     }
     else => none
   }
 }
 
-fn field(record: Str, name: Str) -> Text {
-  json.parse(record).at(name).text() catch e { panic("a fake's record is broken: {e}") }
+// This is none if the field isn't text, and the record is then sent whatever was asked for.
+fn field(record: Str, name: Str) -> Text? {
+  parsed = json.parse(record) catch e { panic("a fake's record is broken: {e}") }
+  parsed.at(name).as_text().map(text => copy text)
 }
 
 with Peers = Servers {}
@@ -1071,6 +1073,58 @@ test "an unreadable delivery is named by its order and line" {
   line = order_of("PO-1", 100, 2).replace(date_text(2), "soon")
   with Peers = hundred_a_day(5000, [line]) {
     expect_bad_data("in the order lines, PO-1 line 1 (page 1, record 1): deliveries[0].promised")
+  }
+}
+
+// `key` lists the fields that name a record, and # stands for the record's number.
+table Listing | title: Str              | key: Str     | called: Str {
+  items       | "the items"             | "code"       | "C#"
+  lots        | "the lots"              | "id"         | "L#"
+  usage       | "the usage"             | "id"         | "U#"
+  receipts    | "the receipts for PO-7" | "id"         | "R#"
+  lines       | "the order lines"       | "order line" | "PO-1 line #"
+}
+
+table every_field(listing: Listing) -> Str {
+  :items    => "'code':'C#','old_codes':[],'name':'','per_box':1,'per_case':1,'substitutes':[],'lead_days':1"
+  :lots     => "'id':'L#','item':'GLV','quantity':1,'unit':'each','expires':null"
+  :usage    => "'id':'U#','item':'GLV','quantity':1,'unit':'each','date':'2027-02-28'"
+  :receipts => "'id':'R#','order':'PO-7','line':1,'delivery':null,'quantity':1,'unit':'each'"
+  :lines    => "'order':'PO-1','line':#,'item':'GLV','unit':'each','ordered':1,'delivered':0,'deliveries':[]"
+}
+
+fn Servers.with_list(take self, listing: Listing, take records: List<Text>) -> Servers {
+  match listing {
+    :items => @items = records
+    :lots => @lots = records
+    :usage => @usage = records
+    :receipts => @receipts = records
+    :lines => @open_lines = records
+  }
+
+  self
+}
+
+test "whichever field of whichever record is unreadable, the error leads to it" (
+  listing: Listing,
+  field_number: u8,
+  bad_at: Few,
+  page_size: OneOrTwo,
+  is_a_number: Bool,
+) {
+  var fields = every_field(listing).split(',').map(each => copy each)
+  at = Int(field_number) % fields.size
+  name = copy fields[at].cut(':').0.trim_chars("'")
+  fields[at] = "'{name}':{if is_a_number { "-1.5" } else { "true" }}"
+  records = List.filled_by(5, n => {
+    object(if n == bad_at { fields.join(",") } else { every_field(listing) }).replace("#", "{n}")
+  })
+
+  place = "page {bad_at / page_size + 1}, record {bad_at % page_size + 1}"
+  called = listing.called.replace("#", "{bad_at}")
+  record = if listing.key.words().has(name) { place } else { "{called} ({place})" }
+  with Peers = Servers { page_size }.with_list(listing, records) {
+    expect_bad_data("in {listing.title}, {record}: {name}")
   }
 }
 
