@@ -104,6 +104,18 @@ and the next page is asked for with `after=cursor`. The last page has no `next`.
 - The storeroom has to list a receipt as soon as it lists the lot that came with it, under the
   supplier's order and line number, spelled just as the supplier does.
 
+### When a record can't be read
+There's no report, and the error names the list, the record and the field:
+
+```text
+days-of-cover: can't read the storeroom's records: in the lots, L2204 (page 3, record 204): quantity must be 0 to 1000000000000
+```
+
+A record is named by its id, an item by its code, and an order line by its order and line. If those are
+unreadable, there's just its page and its place there, which each count from 1. Receipts are named with
+the order that was asked for. Inside a record, a list counts from 0, so `deliveries[0].promised` is the
+first delivery's date.
+
 ### When a supply's code changes
 An item's `old_codes` lists the codes that it used to have. Missing, null and an empty list all mean
 that it has none. Anything else that isn't a list of text is a bad record, with exit code 3.
@@ -152,10 +164,10 @@ refuses bad ones and doesn't panic is only tested.
   for the whole history, through yesterday.
 - Each order keeps all the receipts that were read for it, and they all name that order.
 - No line that's accepted has two deliveries with the same id.
-- A report is only made if every page that was asked for could be read, and each list came to its last
-  page. The report is made of the lists that were read, and has at least one supply.
+- A report is only made if no page or record failed to be read, and each list came to its last page.
+  The report is made of the lists that were read, and has at least one supply.
 - Only tested: the addresses that are called, that every page's records are kept and every order's
-  receipts joined, and that an error exits with 3. Nothing can check that a server's lists are true.
+  receipts joined, what an error says, and that it exits with 3. Nothing can check that a server's lists are true.
 
 **Each supply's records**
 - Each supply has just the lots and order lines under its present and old codes, counted by its own pack

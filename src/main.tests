@@ -1069,6 +1069,12 @@ test "a lot whose id is unreadable is named by its place" with Peers = many_lots
   expect_bad_data("in the lots, page 3, record 204: id")
 }
 
+test "a record that has no fields is named by its place" {
+  with Peers = Servers { lots: [delivered_lot, "7"] } {
+    expect_bad_data("in the lots, page 1, record 2: the record must be an object")
+  }
+}
+
 test "an unreadable delivery is named by its order and line" {
   line = order_of("PO-1", 100, 2).replace(date_text(2), "soon")
   with Peers = hundred_a_day(5000, [line]) {

@@ -1,11 +1,11 @@
 // Reads a list that a server sends a page at a time. Both servers page their lists the same way.
 import error
-import json { Json }
+import json { Json, RawJson }
+import system
 import web
 
-data Page<T> { records: List<T>, next: Text? }
-
-Page<T: Json> is Json
+// Each record is read by itself, so that an error can say which one it's about.
+data Page is Json { records: List<RawJson>, next: Text? }
 
 // A server may filter a page down to nothing, but this many in a row mean that its list won't end.
 const max_empty_run = 1000
@@ -13,6 +13,10 @@ const max_empty_run = 1000
 // The program only reads, so a call that fails can simply be made again.
 pub fn with_retries(take api: web.Client) -> web.Client {
   web.Client { ..api, retry: web.Retry { max_attempts: 3 } }
+}
+
+fn unreadable(title: Str, which: Str, reason: Str) -> error.Error {
+  error.other(system.unquoted_line("in {title}, {which}: {reason}"))
 }
 
 pub spec fn has_no_repeats(ids: [Text]) -> Bool {
@@ -23,11 +27,21 @@ pub spec fn has_no_repeats(ids: [Text]) -> Bool {
 
 // Returns the whole list or fails, since a part of it would give a wrong forecast. A list that
 // shifts between pages can repeat a record, which would then be counted twice, so that fails too.
-pub fn read_all<T: Json + Owned>(api: web.Client, path: Url, id_of: fn(T) -> Text) -> List<T> {
+// `title` names the list in an error, and `name_in` names a record that can't be read as a whole.
+pub fn read_all<T: Json + Owned>(
+  api: web.Client,
+  path: Url,
+  title: Str,
+  name_in: fn(RawJson) -> Text?,
+  id_of: fn(T) -> Text,
+) -> List<T> {
   claim if succeeds { has_no_repeats(result.map(id_of)) }
-  claim if succeeds { web.Client.get_json never failed }
   claim if succeeds {
-    any web.Client.get_json<Page<T>>(_, _) returned final { final.next is none }
+    web.Client.get_json never failed and RawJson.decode<T> never failed
+  }
+
+  claim if succeeds {
+    any web.Client.get_json<Page>(_, _) returned final { final.next is none }
   }
 
   var records = List<T>(), ids = Set<Text>(), cursors = Set<Text>()
@@ -36,9 +50,17 @@ pub fn read_all<T: Json + Owned>(api: web.Client, path: Url, id_of: fn(T) -> Tex
     invariant has_no_repeats(records.map(id_of))
       and every seen in records.map(id_of) { ids.has(seen) }
 
-    Page { records: page, next } = api.get_json<Page<T>>(address)
+    page_number = cursors.size + 1
+    Page { records: page, next } = api.get_json<Page>(address)
     empty_run = if page.is_empty() { empty_run + 1 } else { 0 }
-    for record in take page {
+    for at, sent in page {
+      record = sent.decode<T>() catch e {
+        place: Text = "page {page_number}, record {at + 1}"
+        which = if name_in(sent) is some(name) { "{name} ({place})" } else { place }
+        field: Str = if e.path.is_empty() { "the record" } else { e.path }
+        fail unreadable(title, which, "{field} {e.reason}")
+      }
+
       id = id_of(record)
       if ids.has(id) { fail error.other("{id} is listed twice") }
       ids.add(id)

@@ -1,6 +1,8 @@
 fn read_names(edit http: web.FakeHttp) -> List<Text> {
   api = with_retries(web.Client { site: web.site("https://store.example") })
-  with Http = edit http { read_all<Text>(api, "/names?kind=all", name => name) }
+  with Http = edit http {
+    read_all<Text>(api, "/names?kind=all", "the names", sent => sent.json(), name => name)
+  }
 }
 
 fn serving(bodies: [Str]) -> web.FakeHttp {

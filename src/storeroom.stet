@@ -1,6 +1,6 @@
 // The storeroom's server, which knows the supplies, their lots, their usage and what was received.
 import error
-import json { Json }
+import json { Json, RawJson }
 import tasks
 import time { Date }
 import web
@@ -32,6 +32,13 @@ pub data Receipt is Json {
 
 pub data Records { items: List<Item>, lots: List<Lot>, usage: List<Use>, receipts: List<Receipt> }
 
+// These read just what names a record.
+data ItemKey is Json { code: Text }
+data RecordKey is Json { id: Text }
+
+fn code_in(item: RawJson) -> Text? { json.try_decode<ItemKey>(item.text())?.code }
+fn id_in(record: RawJson) -> Text? { json.try_decode<RecordKey>(record.text())?.id }
+
 pub fn Item.codes(self) -> List<Text> { [@code] + @old_codes }
 
 pub fn Item.packs(self) -> Packs { Packs { per_box: @per_box, per_case: @per_case } }
@@ -52,7 +59,7 @@ pub fn read_items(api: web.Client) -> List<Item> {
   claim if succeeds { has_unique_codes(result) }
   claim if succeeds { pages.read_all never failed }
 
-  pages.read_all<Item>(api, "/items", item => "item {item.code}")
+  pages.read_all<Item>(api, "/items", "the items", code_in, item => "item {item.code}")
 }
 
 // Reads what goes with `items`: the lots, the usage from `first` through `last`, and the receipts
@@ -85,14 +92,20 @@ pub fn read(
 
   claim if succeeds { pages.read_all never failed }
 
-  usage = pages.read_all<Use>(api, "/usage?from={first}&to={last}", used => "usage {used.id}")
+  usage = pages.read_all<Use>(
+    api,
+    "/usage?from={first}&to={last}",
+    "the usage",
+    id_in,
+    used => "usage {used.id}",
+  )
   lots = read_lots(api)
   receipts = read_receipts(api, orders)
   Records { items, lots, usage, receipts }
 }
 
 fn read_lots(api: web.Client) -> List<Lot> {
-  pages.read_all<Lot>(api, "/lots", lot => "lot {lot.id}")
+  pages.read_all<Lot>(api, "/lots", "the lots", id_in, lot => "lot {lot.id}")
 }
 
 fn read_receipts(api: web.Client, orders: [Text]) -> List<Receipt> {
@@ -103,7 +116,7 @@ fn read_receipts(api: web.Client, orders: [Text]) -> List<Receipt> {
 fn receipts_on(api: web.Client, order: Str) -> List<Receipt> {
   // A receipt that's left out, or that matches no order, would leave its delivery incoming.
   claim if succeeds {
-    last pages.read_all<Receipt>(_, _, _) returned sent and sent == result
+    last pages.read_all<Receipt> returned sent and sent == result
   }
 
   claim if succeeds {
@@ -111,7 +124,13 @@ fn receipts_on(api: web.Client, order: Str) -> List<Receipt> {
   }
 
   path: Url = "/receipts?order={order}"
-  receipts = pages.read_all<Receipt>(api, path, receipt => "receipt {receipt.id}")
+  receipts = pages.read_all<Receipt>(
+    api,
+    path,
+    "the receipts for {order}",
+    id_in,
+    receipt => "receipt {receipt.id}",
+  )
   for receipt in receipts {
     if receipt.order != order {
       fail error.other("receipt {receipt.id} was sent for {order}, but is for {receipt.order}")

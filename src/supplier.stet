@@ -1,6 +1,6 @@
 // The supplier's server, which lists the hospital's open order lines.
 import error
-import json { Json }
+import json { Json, RawJson }
 import time { Date }
 import web
 import ./pages
@@ -25,6 +25,14 @@ pub data Line {
 }
 
 pub Line is Json
+
+// This reads just what names a line.
+data LineKey is Json { order: Text, line: Int }
+
+fn name_in(line: RawJson) -> Text? {
+  key = try json.try_decode<LineKey>(line.text())
+  "{key.order} line {key.line}"
+}
 
 // An empty id is the same as none.
 pub fn Delivery.has_id(self) -> Bool { @id is some(id) and not id.is_empty() }
@@ -66,16 +74,20 @@ pub fn configured() -> web.Client {
 
 pub fn open_lines(api: web.Client) -> List<Line> {
   claim if succeeds { pages.read_all never failed }
-  claim if succeeds {
-    last pages.read_all<Line>(_, _, _) returned sent and sent == result
-  }
+  claim if succeeds { last pages.read_all<Line> returned sent and sent == result }
 
   // A receipt would come off both of the deliveries that share an id.
   claim if succeeds {
     every line in result { has_distinct_ids(line.deliveries) }
   }
 
-  lines = pages.read_all<Line>(api, "/order-lines?status=open", line => line.label())
+  lines = pages.read_all<Line>(
+    api,
+    "/order-lines?status=open",
+    "the order lines",
+    name_in,
+    line => line.label(),
+  )
   for line in lines {
     if line.repeated_id() is some(id) {
       fail error.other("delivery {id} is listed twice on order {line.order} line {line.line}")
