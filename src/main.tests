@@ -1082,6 +1082,17 @@ test "an unreadable delivery is named by its order and line" {
   }
 }
 
+test "a record that isn't JSON at all is placed by its list and page" {
+  with Peers = many_lots(":2,", ":NaN,") { expect_bad_data("in the lots, page 3: ") }
+}
+
+test "a receipt that's repeated, or can't be counted, is named with its order" {
+  with Peers = Servers { receipts: [receipt, receipt] } { expect_bad_data("receipt r1 for PO-7") }
+  with Peers = Servers { receipts: [receipt.replace(":2,", ":10000000001,")] } {
+    expect_bad_data("receipt r1 on order PO-7 line 1 for GLV: that makes more than a trillion")
+  }
+}
+
 // `key` lists the fields that name a record, and # stands for the record's number.
 table Listing | title: Str              | key: Str     | called: Str {
   items       | "the items"             | "code"       | "C#"
