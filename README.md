@@ -114,7 +114,7 @@ days-of-cover: can't read the storeroom's records: in the lots, L2204 (page 3, r
 A record is named by its id, an item by its code, and an order line by its order and line. If those are
 unreadable, there's just its page and its place there, which each count from 1. Receipts are named with
 the order that was asked for. Inside a record, a list counts from 0, so `deliveries[0].promised` is the
-first delivery's date.
+first delivery's date. If a whole page can't be read, the error names its list and its number.
 
 ### When a supply's code changes
 An item's `old_codes` lists the codes that it used to have. Missing, null and an empty list all mean

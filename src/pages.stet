@@ -51,7 +51,10 @@ pub fn read_all<T: Json + Owned>(
       and every seen in records.map(id_of) { ids.has(seen) }
 
     page_number = cursors.size + 1
-    Page { records: page, next } = api.get_json<Page>(address)
+    Page { records: page, next } = api.get_json<Page>(address) catch e {
+      fail unreadable(title, "page {page_number}", e.operator_message())
+    }
+
     empty_run = if page.is_empty() { empty_run + 1 } else { 0 }
     for at, sent in page {
       record = sent.decode<T>() catch e {

@@ -129,7 +129,7 @@ fn receipts_on(api: web.Client, order: Str) -> List<Receipt> {
     path,
     "the receipts for {order}",
     id_in,
-    receipt => "receipt {receipt.id}",
+    receipt => "receipt {receipt.id} for {order}",
   )
   for receipt in receipts {
     if receipt.order != order {

@@ -413,8 +413,12 @@ fn incoming_by_item(
     at = catalog.find(line.item) else continue
     own_receipts = receipts_by_line.get((copy line.order, line.line)) else []
     prove own_receipts == receipts_for(line, receipts)
-    incoming = still_to_come(line, own_receipts, items[at].packs(), period) catch reason {
-      fail BadRecord { label: "{line.label()} for {line.item}", reason }
+    incoming = still_to_come(line, own_receipts, items[at].packs(), period) catch e {
+      label: Text = "{line.label()} for {line.item}"
+      fail match e {
+        CountError(reason) => BadRecord { label, reason }
+        BadRecord(receipt) => BadRecord { ..receipt, label: "{receipt.label} on {label}" }
+      }
     }
 
     spec own = lines[..done].filter(each => has_code(items[at], each.item))
@@ -475,7 +479,9 @@ fn total_received(receipts: [Receipt], packs: Packs) -> Units {
 
   var total: Units = 0
   for receipt in receipts {
-    total = units.add(total, packs.singles(receipt.quantity, receipt.unit))
+    total = units.add(total, packs.singles(receipt.quantity, receipt.unit)) catch reason {
+      fail BadRecord { label: "receipt {receipt.id}", reason }
+    }
   }
 
   total

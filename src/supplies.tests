@@ -91,7 +91,7 @@ test "a lot or a receipt that can't be converted isn't taken for nothing" {
     Records { ..by_the_case, receipts: [receipt] },
     [three_cases("A", 1)],
     period,
-  ) fails BadRecord { label: "order A line 1 for GLV", reason: :no_pack_size(:box) }
+  ) fails BadRecord { label: "receipt 1 on order A line 1 for GLV", reason: :no_pack_size(:box) }
 }
 
 test "substitutes keep their order of preference" {
