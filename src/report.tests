@@ -49,6 +49,12 @@ test "an all-clear says what it doesn't cover" {
     """
 }
 
+test "both numbers in the first line take commas" {
+  all = List.filled_by(1200, n => ten_a_day("S{n}", "", if n < 1100 { 0 } else { 70 }))
+  expect make(Inventory { supplies: all, unknown_codes: [] }, period).text.lines()[0]
+    == "From 2027-03-01 through 2027-03-07, 1,100 of 1,200 supplies will run short."
+}
+
 test "each kind of order to chase is explained" {
   (status, words) = each(
     (orders.Status.not_booked_in, "said to be delivered, but not booked in"),
