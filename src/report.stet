@@ -26,7 +26,7 @@ pub fn make(inventory: Inventory, period: Period, with_plan: Bool = false) -> Re
   total = inventory.supplies.size.with_noun("supply", "supplies")
 
   sections: List<Text> = [
-    "From {period.today} through {period.date_of(days - 1)}, {short_count} of {total} will run short.\n",
+    "From {period.today} through {period.date_of(days - 1)}, {short_count.with_commas()} of {total} will run short.\n",
     shortage_table(inventory.supplies, outcomes, period),
     loan_table(inventory.supplies, outcomes, period),
     cautions(inventory, days),
