@@ -1,11 +1,7 @@
 # Notes
 
 ## Open questions
-- **Whose are the records under a code that two items have?** Two items may list the same old code, as
-  when a supply is split, or one's old code may be another's present code. Counting a lot for both would
-  break rule 4, and picking one could give either a false all-clear. For now, a lot, usage, order line or
-  substitute under such a code stops the report with exit code 3, and the error names both items. If
-  nothing carries the code, the report is made as usual.
+None.
 
 ## Rules that must always hold
 1. A delivery that I've already received is never counted again as incoming. If I've booked it in under

@@ -129,6 +129,15 @@ that it has none. Anything else that isn't a list of text is a bad record, with 
   code. A lot, usage, order line or substitute under that code could be either's, so it's a bad record,
   and the error names both items. If nothing carries the code, the report is made as usual.
 
+To clear that error, change the storeroom's records so that just one item has the code, or nothing
+carries it:
+
+- If the records are all one supply's, take the code out of the other item's `old_codes`. If the other is
+  a retired item that's still listed under that code, take it off `/items`, and leave the code in the
+  renumbered item's `old_codes`.
+- If the supply was split, move each lot, usage record and substitute to a code that only the right item
+  has, and have the supplier do the same for its open order lines.
+
 **Boxes and cases under an old code are counted by the item's present pack sizes,** since no record
 gives the old ones. If the packs changed with the code, those records are miscounted, and a false
 all-clear is possible.
