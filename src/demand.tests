@@ -17,6 +17,12 @@ test "a supply that's seldom used is needed as often as before" {
   expect usage.project(1) == [0, 1, 0, 0, 0, 0, 0]
 }
 
+test "more than a trillion on one weekday is refused" {
+  var usage = Usage(2)
+  usage.record(-1, 1_000_000_000_000)
+  expect usage.record(-8, 1) fails units.CountError.too_many
+}
+
 test "as many weeks as are averaged need just what was used" (
   weeks: Weeks,
   uses: List<(u16, u32)>,
