@@ -242,4 +242,5 @@ those servers fail, or compare the report and the plan for generated records und
 present ones. The report's order to chase is tested by replaying the forecast with each order in
 time. test/run.py forecasts and plans 2,000 supplies for a year, with half of them borrowing daily,
 which takes under ten seconds a run, with 20 lots to each lender. It also matches receipts to 250,000
-deliveries on one line, plans to chase as many, and finds a supply's records among 1,400,000 old codes.
+deliveries on one line, plans to chase as many, chooses among as many for 182 shortages, and finds a
+supply's records among 1,400,000 old codes.

@@ -1,7 +1,7 @@
 #!/usr/bin/env python3
 # Runs the built program, $PROGRAM, against a real HTTP server that stands in for both services:
-# on a small storeroom, on a large one for a whole year, on lines with very many deliveries, and on a
-# supply with very many old codes.
+# on a small storeroom, on a large one for a whole year, on lines with very many deliveries, on a
+# supply with very many old codes, and on one with very many shortages.
 import datetime
 import http.server
 import json
@@ -218,8 +218,39 @@ def many_old_codes(count=1_400_000):
     ]
 
 
+# Each even day's need comes on that day, so each odd day is a shortage. The other parts are overdue,
+# and none may be named twice. Only one week of the history has any usage.
+def many_shortages(count=250_000):
+    lists["/items"] = [{"code": "GLV", "name": "Gloves"}]
+    lists["/usage"] = daily_usage("GLV", 1)[:7]
+    lists["/lots"] = []
+    dates = [*range(0, 364, 2)] + [-1] * (count - 181) + [-2] * 181
+    deliveries = [{"quantity": 1, "promised": day(date)} for date in dates]
+    line = {"line": 1, "item": "GLV", "unit": "each", "delivered": 0}
+    lists["/order-lines"] = [
+        {**line, "order": "PO-1", "ordered": len(dates), "deliveries": deliveries},
+        {**line, "order": "PO-2", "ordered": 0, "deliveries": deliveries[:1]},
+    ]
+    lists["/receipts"] = {}
+
+    started = time.monotonic()
+    rows = [" ".join(row.split()) for row in report("--weeks", "52", "--history", "52").splitlines()]
+    print(f"182 shortages with {count} parts took {time.monotonic() - started:.1f} s")
+    assert rows[3:] == [
+        f"{day(2 * n + 1)} {day(2 * n + 1)} {'again' if n else 1} GLV Gloves 1 "
+        f"PO-1 line 1: 1 overdue since {day(-2 if n < 181 else -1)}"
+        for n in range(182)
+    ] + [
+        "",
+        "Averaged without its unused weeks: GLV",
+        "",
+        "Promised more than was ordered, so check the dates: PO-2 line 1",
+    ]
+
+
 small_storeroom()
 large_storeroom()
 long_order_line()
 long_plan()
 many_old_codes()
+many_shortages()
