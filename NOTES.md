@@ -51,8 +51,8 @@ None.
   A part that's already used up by the shortage's last day, or expires before its first, is never named.
 - For a later shortage, a part counts only for the units left after what it would cover of the earlier
   shortages that it's named for. It's still printed at its full size.
-- A shortage's dates and size are for if nothing is done. So chasing a promised part for one shortage can
-  leave less for the days after its promised date. The plan allows for that.
+- A shortage's dates and size assume that nothing is chased. So chasing a promised part for one shortage
+  can leave less for the days after its promised date. The plan allows for that.
 - Only a supply's own orders are offered for chasing. So a shortage can say "none would help, so order
   more" while an overdue order of its substitute would cover it.
 - A line's undated units are one part, except that each delivery with an expiry is a part of its own.

@@ -37,8 +37,8 @@ which none was used are left out of its average.
 
 **A partly used week still lowers the average,** so a supply that ran out or was new in midweek is
 underestimated, and a false all-clear is possible. The same goes for the unused weeks of one that was
-never used on three days of a week. **A supply that's no longer wanted is overestimated,** until its last
-such week has left the history.
+never used on three days of a week. **A supply that's no longer wanted is overestimated,** for as long
+as the history has a week in which it was used on three days.
 
 ## The lines at the end of the report
 They come in this order, before any plan. Each is printed only if it names something, and none changes
@@ -176,7 +176,8 @@ refuses bad ones and doesn't panic is only tested.
 - A report is only made if no page or record failed to be read, and each list came to its last page.
   The report is made of the lists that were read, and has at least one supply.
 - Only tested: the addresses that are called, that every page's records are kept and every order's
-  receipts joined, what an error says, and that it exits with 3. Nothing can check that a server's lists are true.
+  receipts joined, what an error says, and that it exits with 3. Nothing can check that a server's lists
+  are true.
 
 **Each supply's records**
 - Each supply has just the lots and order lines under its present and old codes, counted by its own pack
