@@ -106,7 +106,8 @@ fn page(records: [Text], next: Int? = none) -> FakeResponse {
   FakeResponse { body: "\{\"records\":[{records.join(",")}]{cursor}}" }
 }
 
-fn with_servers(time_zone: Str = "UTC0", scene: fn()) {
+// Installs the real main, with the settings that lead it to the test's `Peers`.
+pub fn with_servers(time_zone: Str = "UTC0", scene: fn()) {
   variables: [Str] = [
     "STOREROOM_URL={peer_address("storeroom")}",
     "STOREROOM_TOKEN=storeroom-token",
@@ -441,61 +442,6 @@ fn expect_short_from(first: Int, size: Str, advice: Str) {
   })
 }
 
-test "a delivery that's booked in by its id isn't taken for an earlier one that never came" {
-  line = line_of(5000, 1000, [delivery_of("D2", 4000, 20)])
-  with Peers = hundred_a_day(4000, [line], [receipt_of("D2", 4000)]) {
-    expect_short_from(40, "200", "PO-1 line 1: 1,000 said to be delivered, but not booked in")
-  }
-}
-
-test "a receipt that names no listed delivery is taken for what the supplier has recorded" {
-  line = line_of(5000, 1000, [delivery_of("D2", 4000, 10)])
-  booked = receipt_of("D1", 1000).replace(`"D1"`, each(`"D1"`, `"d2"`, `"D2 "`, `""`, "null"))
-  with Peers = hundred_a_day(1000, [line], [booked]) { expect_all_clear() }
-}
-
-test "a receipt that names an overdue delivery leaves the coming one counted on" {
-  line = line_of(4300, 0, [delivery_of("D1", 1000, -3), delivery_of("D2", 3300, 10)])
-  with Peers = hundred_a_day(1000, [line], [receipt_of("D1", 10, :box)]) { expect_all_clear() }
-  with Peers = hundred_a_day(1000, [line], [receipt_of(none, 10, :box)]) {
-    expect_short_from(
-      33,
-      "900",
-      "PO-1 line 1: 1,000 promised for 2027-03-11, but may have come already",
-    )
-  }
-}
-
-test "the rest of a named delivery is still due, and the next one keeps its own expiry" {
-  line = line_of(4000, 0, [delivery_of("D1", 1000, 2, expires: 9), delivery_of("D2", 3000, 10)])
-  with Peers = hundred_a_day(600, [line], [receipt_of("D1", 600)], expires: 9) {
-    expect_short_from(40, "200", "none would help, so order more")
-  }
-}
-
-test "receipts beyond a delivery's quantity come off its line, and not off another's with that id" {
-  lines: List<Text> = [
-    line_of(3000, 0, [delivery_of("D1", 1000, 2), delivery_of("D2", 2000, 16)]),
-    line_of(500, 0, [delivery_of("D1", 500, 2)], line: 2),
-  ]
-  with Peers = hundred_a_day(1500, lines, [receipt_of("D1", 700), receipt_of("D1", 800)]) {
-    expect_short_from(35, "700", "none would help, so order more")
-  }
-}
-
-test "an undated delivery that's booked in by its id isn't chased, or taken off a dated one" {
-  line = line_of(4000, 0, [delivery_of("D1", 1000, none), delivery_of("D2", 3000, 10)])
-  with Peers = hundred_a_day(1000, [line], [receipt_of("D1", 1000)]) {
-    expect_short_from(40, "200", "none would help, so order more")
-  }
-}
-
-test "a receipt and a delivery that both have no id aren't a match" {
-  no_id: Str? = each(none, some(""))
-  line = line_of(5000, 1000, [delivery_of(no_id, 4000, 10)])
-  with Peers = hundred_a_day(1000, [line], [receipt_of(no_id, 1000)]) { expect_all_clear() }
-}
-
 fn two_deliveries(id: Str?) -> Text {
   line_of(200, 0, [delivery_of(id, 100, 2), delivery_of(id, 100, 5)])
 }
@@ -508,16 +454,6 @@ test "the same id twice on a line is an error, whichever supply it's for" {
       expect run_command("") == CommandResult { exit_code: 3, stderr }
     })
   }
-}
-
-test "deliveries with no id, or with ids that only look alike, aren't repeats" {
-  line = each(
-    two_deliveries(none),
-    two_deliveries(""),
-    two_deliveries("").replace(`""`, "null"),
-    line_of(200, 0, [delivery_of("D1", 100, 2), delivery_of("d1", 100, 5)]),
-  )
-  with Peers = hundred_a_day(5000, [line]) { expect_all_clear() }
 }
 
 test "a storeroom that lists no items is an error, whatever the other lists hold" {
@@ -535,27 +471,6 @@ test "a storeroom that lists no items is an error, whatever the other lists hold
       stderr = "days-of-cover: the storeroom lists no items, so nothing was checked\n"
       expect run_command("") == CommandResult { exit_code: 3, stderr }
     })
-  }
-}
-
-test "a part that may have come already is chased before one that's promised for later" {
-  lines: List<Text> = [
-    line_of(1000, 0, [delivery_of(none, 500, -3), delivery_of(none, 500, 8)]),
-    line_of(500, 0, [delivery_of(none, 500, 50)], order: "PO-2"),
-  ]
-  with Peers = hundred_a_day(500, lines, [receipt_of(none, 500)]) {
-    expect_short_from(
-      5,
-      "3,700",
-      "PO-1 line 1: 500 promised for 2027-03-09, but may have come already",
-    )
-  }
-}
-
-test "a part that may have come already isn't chased if it expires before the shortage" {
-  line = line_of(1000, 0, [delivery_of(none, 500, -3), delivery_of(none, 500, 8, expires: 12)])
-  with Peers = hundred_a_day(1500, [line], [receipt_of(none, 500)]) {
-    expect_short_from(15, "2,700", "none would help, so order more")
   }
 }
 
@@ -1036,19 +951,6 @@ test "the lines that end the report keep their order, and come before any plan" 
       expect run_command("--plan")
         == CommandResult { stdout: "{stdout}\nNothing to chase or order.\n" }
     })
-  }
-}
-
-// ## One part and two shortages
-
-test "a later shortage is only offered a part if the earlier one leaves some of it" {
-  (count, has_some_left) = each((500, false), (501, true))
-  with Peers = hundred_a_day(500, [order_of("PO-1", 400, 10), order_of("PO-2", count, none)]) {
-    part: Text = "PO-2 line 1: {count} with no promised date"
-    expect_report(1, [
-      short_row(5, 9, "5", "GLV", "500", part),
-      short_row(14, 41, "again", "GLV", "2,800", if has_some_left { part } else { order_more }),
-    ])
   }
 }
 
