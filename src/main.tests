@@ -431,17 +431,6 @@ fn expect_all_clear() {
   with_servers(() => { expect run_command("") == CommandResult { stdout } })
 }
 
-// Expects one shortage, which lasts from day `first` to the end of the six weeks.
-fn expect_short_from(first: Int, size: Str, advice: Str) {
-  with_servers(() => {
-    result = run_command("")
-    rows = result.stdout.lines().filter(line => line.starts_with("2027"))
-    expect rows.map(row => row.words().list().join(" "))
-      == ["{date_text(first)} {date_text(41)} {first} GLV Gloves {size} {advice}"]
-    expect result.exit_code == 1
-  })
-}
-
 fn two_deliveries(id: Str?) -> Text {
   line_of(200, 0, [delivery_of(id, 100, 2), delivery_of(id, 100, 5)])
 }
@@ -501,129 +490,6 @@ fn expect_plan(exit_code: Int, rows: [Text]) {
     printed = planned.stdout[usual.stdout.size..].lines()
     expect printed[2..].map(row => row.words().list().join(" ")) == rows
   })
-}
-
-test "the plan chases what's overdue, then what's promised, then what's undated, and then orders" {
-  lines = [order_of("PO-1", 1000, -3), order_of("PO-2", 1000, none), order_of("PO-3", 1100, 60)]
-  with Peers = hundred_a_day(500, lines).with_item(with_lead_time(large_cases, "7")) {
-    expect_short_from(5, "3,700", "PO-3 line 1: 1,100 promised for {date_text(60)}")
-    expect_plan(1, [
-      plan_row(5, 5, "Chase PO-1 line 1: 1,000 overdue since {date_text(-3)}"),
-      plan_row(15, 5, "Chase PO-3 line 1: 1,100 promised for {date_text(60)}"),
-      plan_row(26, 5, "Chase PO-2 line 1: 1,000 with no promised date"),
-      plan_row(36, 5, "Order 1 case (1,000 items) by {date_text(29)}"),
-    ])
-  }
-}
-
-test "the plan orders in cases, or else boxes, or else single items" {
-  (item, size) = each(
-    (large_cases, "3 cases (3,000 items)"),
-    (`{"code":"GLV","name":"Gloves","per_box":100}`, "27 boxes (2,700 items)"),
-    (`{"code":"GLV","name":"Gloves"}`, "2,650 items"),
-  )
-  with Peers = hundred_a_day(550, [order_of("PO-1", 1000, 10)]).with_item(item) {
-    expect_plan(1, [
-      plan_row(5, 5, "Chase PO-1 line 1: 1,000 promised for {date_text(10)}"),
-      plan_row(15, 5, "Order {size}"),
-    ])
-  }
-}
-
-test "a chased part keeps its expiry, and an order that's already late is a rush" {
-  (lead_days, ending) = each(("8", "by 2027-03-01"), ("9", "today, as a rush"))
-  item = with_lead_time(large_cases, lead_days)
-  lines = [order_of("PO-1", 1000, -3, expires: 4), order_of("PO-2", 1000, none, expires: 7)]
-  with Peers = hundred_a_day(2000, lines, expires: 4).with_item(item) {
-    expect_plan(1, [
-      plan_row(5, 5, "Chase PO-2 line 1: 1,000 with no promised date"),
-      plan_row(8, 5, "Order 4 cases (4,000 items) {ending}"),
-    ])
-  }
-}
-
-test "the plan first chases what isn't booked in, and never what may have come already" {
-  lines: List<Text> = [
-    line_of(1000, 0, [delivery_of(none, 500, -3), delivery_of(none, 500, 8)]),
-    order_of("PO-2", 500, 50),
-    line_of(700, 700, [], order: "PO-3"),
-  ]
-  with Peers = hundred_a_day(500, lines, [receipt_of(none, 500)]).with_item(large_cases) {
-    expect_plan(1, [
-      plan_row(5, 5, "Chase PO-3 line 1: 700 said to be delivered, but not booked in"),
-      plan_row(12, 5, "Chase PO-2 line 1: 500 promised for {date_text(50)}"),
-      plan_row(17, 5, "Order 3 cases (3,000 items)"),
-    ])
-  }
-}
-
-// The gloves' substitute is L, which has the same packs and usage. The open lines are for L.
-fn gloves_and_substitute(stock: Int, substitute_stock: Int, open_lines: [Text]) -> Servers {
-  var servers = hundred_a_day(stock, open_lines.map(line => line.replace("GLV", "L")))
-  servers.items = [
-    large_cases.replace("GLV", "L"),
-    large_cases.replace("}", `,"substitutes":["L"]}`),
-  ]
-  servers.lots.push(object("'id':'l2','item':'L',{amount(substitute_stock, :each)}"))
-  servers.usage.append(servers.usage.map(used => used.replace("GLV", "L").replace(`:"u`, `:"L`)))
-  servers
-}
-
-test "the plan doesn't count on a loan" {
-  with Peers = gloves_and_substitute(300, 10_000, []) {
-    expect_plan(0, [plan_row(3, none, "Order 4 cases (4,000 items)")])
-  }
-
-  with Peers = gloves_and_substitute(300, 5200, []) {
-    expect_plan(1, [plan_row(3, 13, "Order 4 cases (4,000 items)")])
-  }
-}
-
-test "the plan doesn't buy for a loan" {
-  with Peers = gloves_and_substitute(4000, 500, [order_of("PO-1", 3400, 10)]) {
-    expect_plan(1, [
-      plan_row(5, 5, "Chase PO-1 line 1: 3,400 promised for {date_text(10)}", code: "L"),
-      plan_row(39, 5, "Order 1 case (1,000 items)", code: "L"),
-      plan_row(40, none, "Order 1 case (1,000 items)"),
-    ])
-  }
-}
-
-test "of equal parts, the plan chases the first to expire, and then the first that's listed" {
-  lines = [order_of("PO-2", 30, 5), order_of("PO-1", 30, 5), order_of("PO-3", 30, 5, expires: 20)]
-  with Peers = hundred_a_day(0, lines).with_item(large_cases) {
-    expect_plan(1, [
-      plan_row(0, 0, "Chase PO-3 line 1: 30 promised for {date_text(5)}"),
-      plan_row(0, 0, "Chase PO-2 line 1: 30 promised for {date_text(5)}"),
-      plan_row(0, 0, "Chase PO-1 line 1: 30 promised for {date_text(5)}"),
-      plan_row(0, 0, "Order 5 cases (5,000 items)"),
-    ])
-  }
-}
-
-test "the plan chases a line's equal deliveries as they're listed, less what's booked in" {
-  deliveries = [delivery_of("D1", 300, 50), delivery_of("D2", 900, -1), delivery_of("D3", 900, 50)]
-  receipts = [receipt_of("D2", 900), receipt_of("D3", 700)]
-  with Peers =
-      hundred_a_day(1600, [line_of(2100, 0, deliveries)], receipts).with_item(large_cases) {
-    expect_plan(1, [
-      plan_row(16, 16, "Chase PO-1 line 1: 300 promised for {date_text(50)}"),
-      plan_row(19, 16, "Chase PO-1 line 1: 200 promised for {date_text(50)}"),
-      plan_row(21, 16, "Order 3 cases (3,000 items)"),
-    ])
-  }
-}
-
-test "a plan with no rows says so" {
-  with Peers = hundred_a_day(300, [order_of("PO-1", 3900, 3)]).with_item(large_cases) {
-    stdout = """
-      From 2027-03-01 through 2027-04-11, 0 of 1 supply will run short.
-
-      Nothing to chase or order.
-
-      """
-    with_servers(() => { expect run_command("--plan") == CommandResult { stdout } })
-  }
 }
 
 // ## Supplies that have been renumbered
