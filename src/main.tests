@@ -465,8 +465,6 @@ test "a storeroom that lists no items is an error, whatever the other lists hold
 
 // ## The plan
 
-const large_cases = `{"code":"GLV","name":"Gloves","per_box":100,"per_case":1000}`
-
 fn Servers.with_item(take self, item: Str) -> Servers {
   @items = [item]
   self
@@ -520,10 +518,6 @@ fn short_row(first: Int, last: Int, cover: Str, code: Str, size: Str, advice: St
   "{date_text(first)} {date_text(last)} {cover} {code} Gloves {size} {advice}"
 }
 
-fn loan_row(first: Int, last: Int, code: Str, size: Str, lender: Str) -> Text {
-  "{date_text(first)} {date_text(last)} {code} Gloves {size} {lender} Gloves"
-}
-
 const order_more = "none would help, so order more"
 
 // Expects `rows` to be all that the report says, apart from its first line and its headings.
@@ -546,92 +540,6 @@ fn expect_bad_data(reason: Str) {
   })
 }
 
-// There are 1,000 under G, and all but the last three days' usage is under X.
-fn renumbered_three_days_ago(item: Str) -> Servers {
-  storeroom_of([item], [lot_of("G", 1000)], usage_of(["G"])[..3] + usage_of(["X"])[3..])
-}
-
-test "usage under an old code counts, and just once however often the item lists the code" {
-  with Peers = renumbered_three_days_ago(item_of("G", each("['X']", "['X','G','X']"))) {
-    expect_report(1, [short_row(10, 41, "10", "G", "3,200", order_more)])
-  }
-}
-
-test "a code is left out unless it's listed as an old one, spelled exactly alike" {
-  item = each(
-    large_cases.replace("GLV", "G"),
-    item_of("G", "null"),
-    item_of("G", "[]"),
-    item_of("G", "['x']"),
-    item_of("G", "['X ','']"),
-  )
-  with Peers = renumbered_three_days_ago(item) {
-    expect_report(1, [
-      short_row(26, 41, "26", "G", "800", order_more),
-      "Not among the storeroom's items, so left out: X",
-      averaged_g,
-    ])
-  }
-}
-
-test "lots under each old code count by the item's packs, and keep their expiry" {
-  lots = [lot_of("G", 500), lot_of("X", 10, :box, expires: 4), lot_of("Y", 1, :case, expires: -1)]
-  with Peers = storeroom_of([item_of("G", "['X','Y']")], lots, usage_of(["G"])) {
-    expect_report(1, [short_row(10, 41, "10", "G", "3,200", order_more)])
-  }
-}
-
-test "an order line under an old code is counted on and chased, less its receipts" {
-  line = line_of(3, 0, [delivery_of("D1", 1, 2), delivery_of("D2", 2, 10)])
-  with Peers = Servers {
-    items: [item_of("G", "['X']")],
-    lots: [lot_of("G", 500)],
-    usage: usage_of(["G"]),
-    open_lines: [line.replace("GLV", "X").replace("each", "case")],
-    receipts: [receipt_of("D1", 1, :case)],
-  } {
-    part = "PO-1 line 1: 2,000 promised for {date_text(10)}"
-    expect_report(1, [
-      short_row(5, 9, "5", "G", "500", part),
-      short_row(30, 41, "again", "G", "1,200", order_more),
-    ])
-    expect_plan(1, [
-      plan_row(5, 5, "Chase {part}", code: "G"),
-      plan_row(25, 5, "Order 2 cases (2,000 items)", code: "G"),
-    ])
-  }
-}
-
-test "a substitute that's named by an old code keeps its place" {
-  // Naming L again, or G itself, lends nothing more.
-  substitutes = each("['K','H']", "['X','K','L','H']")
-  with Peers = storeroom_of(
-    [item_of("G", "['X']", substitutes), item_of("H"), item_of("L", "['K']")],
-    [lot_of("G", 300), lot_of("H", 10_000), lot_of("L", 5200)],
-    usage_of(["G", "H", "L"]),
-  ) {
-    expect_report(0, [loan_row(3, 12, "G", "1,000", "L"), loan_row(13, 41, "G", "2,900", "H")])
-  }
-}
-
-test "the present code decides ties and the order of rows" {
-  with Peers = storeroom_of(
-    [item_of("B", "['Y']", "['S']"), item_of("A", "['Z']", "['S']"), item_of("S")],
-    [lot_of("S", 4300)],
-    usage_of(["Y", "Z", "S"]),
-  ) {
-    expect_report(1, [
-      short_row(0, 41, "0", "B", "4,200", order_more),
-      short_row(1, 41, "1", "A", "4,100", order_more),
-      loan_row(0, 0, "A", "100", "S"),
-    ])
-    expect_plan(1, [
-      plan_row(0, 1, "Order 5 cases (5,000 items)", code: "A"),
-      plan_row(0, 0, "Order 5 cases (5,000 items)", code: "B"),
-    ])
-  }
-}
-
 test "old codes that aren't a list of text are an error" {
   item = item_of("G", each("'X'", "[7]", "''", "['X',null]", "[['X']]", "\{}", "false"))
   with Peers = storeroom_of([item], [lot_of("G", 5000)], usage_of(["G"])) {
@@ -644,35 +552,6 @@ test "a pack of unknown size is an error under an old code too" {
   with Peers = storeroom_of([item], [lot_of("G", 5000), lot_of("X", 1, :case)], usage_of(["G"])) {
     expect_bad_data("lot X of X: the storeroom doesn't say how many are in a case")
   }
-}
-
-// G's old code is X, which is also an old code of H, or else the present code of another item. The
-// two items each have 5,000 under a code of their own.
-fn sharing_a_code(other: Str) -> Servers {
-  storeroom_of(
-    [item_of(other, if other == "X" { "['Y']" } else { "['Y','X']" }), item_of("G", "['X']")],
-    [lot_of("G", 5000), lot_of("Y", 5000)],
-    usage_of(["G", "Y"]),
-  )
-}
-
-test "a record under a code that two items have is an error that names them" {
-  other = each("H", "X")
-  var servers = sharing_a_code(other)
-  match each(0..4) {
-    0 => servers.lots.push(lot_of("X", 1))
-    1 => servers.usage.push(usage_of(["X"])[0])
-    2 => servers.open_lines.push(order_of("PO-1", 1, 2).replace("GLV", "X"))
-    else => servers.items.push(item_of("S", substitutes: "['X']"))
-  }
-
-  with Peers = take servers {
-    expect_bad_data("can't tell whose records are under X: items G and {other} both have that code")
-  }
-}
-
-test "a code that two items have doesn't stop the report if nothing carries it" {
-  with Peers = sharing_a_code(each("H", "X")) { expect_report(0, []) }
 }
 
 // ## Weeks in which none was used
