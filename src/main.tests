@@ -2,7 +2,7 @@
 // 09:00 UTC.
 import json
 import server/scenarios {
-  Behavior, CommandResult, FakeResponse, PeerRequest, Peers, peer_address, run_command, set_peer,
+  Behavior, CommandResult, FakeResponse, PeerRequest, Peers, peer_address, run_command,
   set_peer_behavior, start_command,
 }
 
@@ -214,28 +214,6 @@ test "a receipt whose order is spelled another way, or wasn't asked for, is an e
   })
 }
 
-fn used_once(days_ago: Int) -> Servers {
-  used = `{"id":"u1","item":"GLV","quantity":1,"unit":"each","date":"DATE"}`
-  Servers { usage: [used.replace("DATE", date_text(-days_ago))], lots: [], open_lines: [] }
-}
-
-test "usage counts from the first day of the history through yesterday" {
-  weeks = each(1, 4, 5, 52)
-  (days_ago, exit_code) = each((0, 0), (1, 1), (7 * weeks, 1), (7 * weeks + 1, 0))
-  with Peers = used_once(days_ago) {
-    with_servers(() => {
-      expect run_command("--history {weeks}").exit_code == exit_code
-    })
-  }
-}
-
-test "the history is four weeks by default" {
-  (days_ago, exit_code) = each((28, 1), (29, 0))
-  with Peers = used_once(days_ago) {
-    with_servers(() => { expect run_command("").exit_code == exit_code })
-  }
-}
-
 test "today is the date where the storekeeper is" {
   with_servers("HST10", () => {
     expect run_command("").stdout.starts_with("From 2027-02-28 through 2027-04-10")
@@ -421,16 +399,6 @@ fn delivery_of(id: Str?, count: Int, promised: Int?, expires: Int? = none) -> Te
   object("'quantity':{count},{dates}{id_field("id", id)}")
 }
 
-fn receipt_of(delivery: Str?, count: Int, pack: Pack = :each) -> Text {
-  key = "'id':'r{count}','order':'PO-1','line':1"
-  object("{key},{amount(count, pack)}{id_field("delivery", delivery)}")
-}
-
-fn expect_all_clear() {
-  stdout = "From 2027-03-01 through 2027-04-11, 0 of 1 supply will run short.\n"
-  with_servers(() => { expect run_command("") == CommandResult { stdout } })
-}
-
 fn two_deliveries(id: Str?) -> Text {
   line_of(200, 0, [delivery_of(id, 100, 2), delivery_of(id, 100, 5)])
 }
@@ -465,29 +433,8 @@ test "a storeroom that lists no items is an error, whatever the other lists hold
 
 // ## The plan
 
-fn Servers.with_item(take self, item: Str) -> Servers {
-  @items = [item]
-  self
-}
-
 fn order_of(order: Str, count: Int, promised: Int?, expires: Int? = none) -> Text {
   line_of(count, 0, [delivery_of(none, count, promised, expires)], order)
-}
-
-fn plan_row(day: Int, short_from: Int?, to_do: Str, code: Str = "GLV") -> Text {
-  outlook = short_from.map(first => "short from {date_text(first)}") else "substitutes cover it"
-  "{date_text(day)} {code} Gloves {outlook} {to_do}"
-}
-
-// Expects the usual report and exit code, a blank line, and then a table of `rows`.
-fn expect_plan(exit_code: Int, rows: [Text]) {
-  with_servers(() => {
-    (usual, planned) = (run_command(""), run_command("--plan"))
-    expect usual.exit_code == exit_code and planned.exit_code == exit_code
-    expect planned.stdout.starts_with("{usual.stdout}\nNeeded by ")
-    printed = planned.stdout[usual.stdout.size..].lines()
-    expect printed[2..].map(row => row.words().list().join(" ")) == rows
-  })
 }
 
 // ## Supplies that have been renumbered
@@ -514,25 +461,6 @@ fn storeroom_of(take items: List<Text>, take lots: List<Text>, take usage: List<
   Servers { items, lots, usage, open_lines: [] }
 }
 
-fn short_row(first: Int, last: Int, cover: Str, code: Str, size: Str, advice: Str) -> Text {
-  "{date_text(first)} {date_text(last)} {cover} {code} Gloves {size} {advice}"
-}
-
-const order_more = "none would help, so order more"
-
-// Expects `rows` to be all that the report says, apart from its first line and its headings.
-fn expect_report(exit_code: Int, rows: [Text]) {
-  with_servers(() => {
-    result = run_command("")
-    printed = result.stdout.lines()[1..].filter(line => {
-      not (line.is_empty() or line.starts_with("Short from") or line.starts_with("Substitute from"))
-    })
-
-    expect printed.map(row => row.words().list().join(" ")) == rows
-    expect result.exit_code == exit_code
-  })
-}
-
 fn expect_bad_data(reason: Str) {
   with_servers(() => {
     result = run_command(each("", "--plan"))
@@ -554,150 +482,9 @@ test "a pack of unknown size is an error under an old code too" {
   }
 }
 
-// ## Weeks in which none was used
-
-fn use_of(day: Int, count: Int = 100) -> Text {
-  object("'id':'u{day}-{count}','item':'G',{amount(count, :each)},'date':'{date_text(day)}'")
-}
-
-// 100 on each of days -28 to -22.
-fn oldest_week() -> List<Text> { usage_of(["G"])[21..] }
-
-fn only_g(stock: Int, take usage: List<Text>) -> Servers {
-  storeroom_of([item_of("G")], [lot_of("G", stock)], usage)
-}
-
-const averaged_g = "Averaged without its unused weeks: G"
-
-test "three weeks with no stock don't lower the demand" with Peers = only_g(1100, oldest_week()) {
-  expect_report(1, [short_row(11, 41, "11", "G", "3,100", order_more), averaged_g])
-  expect_plan(1, [plan_row(11, 11, "Order 4 cases (4,000 items)", code: "G")])
-}
-
-test "three days of use in one week are enough to leave out the unused weeks" {
-  with Peers = only_g(1000, [use_of(-3), use_of(-2), use_of(-1)]) {
-    expect_report(1, [short_row(26, 41, "26", "G", "800", order_more), averaged_g])
-  }
-}
-
-test "a record for 0, a second one for a day, or a day of another week isn't a third day" {
-  usage: List<Text> = match each(0..3) {
-    0 => [use_of(-3, 0), use_of(-2), use_of(-1)]
-    1 => [use_of(-2, 99), use_of(-2), use_of(-1)]
-    else => [use_of(-8), use_of(-7), use_of(-6)]
-  }
-
-  with Peers = only_g(1000, usage) { expect_report(0, []) }
-}
-
-test "a week with any use is averaged" with Peers = only_g(1000, oldest_week() + [use_of(-1, 20)]) {
-  expect_report(1, [short_row(19, 41, "19", "G", "1,160", order_more), averaged_g])
-}
-
-// G has no usage, and 500 that expired yesterday. An order of 5,000 is 30 days overdue.
-fn unused_and_on_order() -> Servers {
-  Servers {
-    items: [item_of("G")],
-    lots: [lot_of("G", 500, expires: -1)],
-    usage: [],
-    open_lines: [order_of("PO-1", 5000, -30).replace("GLV", "G")],
-  }
-}
-
-const unused_g = "No recent usage, so no demand was forecast: G"
-
-test "a supply that's been out of stock for the whole history is named if it's on order" {
-  with Peers = unused_and_on_order() {
-    expect_report(0, [unused_g, "Out of stock and on order, with no recent usage: G"])
-  }
-}
-
-test "an unused supply isn't named again if it has stock, or nothing is still to come" {
-  var servers = unused_and_on_order()
-  match each(0..3) {
-    0 => servers.lots = [lot_of("G", 500, expires: 0)]
-    1 => servers.open_lines.clear()
-    else => servers.receipts.push(receipt_of(none, 5000))
-  }
-
-  with Peers = take servers { expect_report(0, [unused_g]) }
-}
-
-// ## Lead times that reach past the forecast
-
-fn with_slow_g(lead_days: Int, take usage: List<Text>) -> Servers {
-  only_g(4500, usage).with_item(with_lead_time(item_of("G"), "{lead_days}"))
-}
-
-const slow_g = "Lead time reaches past the forecast, so try more --weeks: G"
-
-test "a supply is named if an order placed today would come after the forecast's last day" {
-  with Peers = with_slow_g(each(42, 60), usage_of(["G"])) { expect_report(0, [slow_g]) }
-}
-
-test "a lead time isn't named if it's within the forecast, or there's no demand" {
-  with Peers = with_slow_g(41, usage_of(["G"])) { expect_report(0, []) }
-  with Peers = with_slow_g(60, []) { expect_report(0, [unused_g]) }
-}
-
 // ## Promises that don't add up
 
-fn promised_twice(ordered: Int, delivered: Int) -> Servers {
-  deliveries = [delivery_of(none, 3500, 2, expires: 12), delivery_of(none, 3500, 10)]
-  hundred_a_day(1000, [line_of(ordered, delivered, deliveries)])
-}
-
 const promised_more = "Promised more than was ordered, so check the dates"
-
-test "a line is named if its deliveries and what's delivered are more than was ordered" {
-  (ordered, delivered) = each((3500, 0), (7000, 1))
-  with Peers = promised_twice(ordered, delivered) {
-    expect_report(0, ["{promised_more}: PO-1 line 1"])
-  }
-}
-
-test "a line isn't named if its promises add up, or it lists no deliveries" {
-  with Peers = promised_twice(7000, 0) { expect_all_clear() }
-  with Peers = hundred_a_day(5000, [line_of(100, 200, [])]) { expect_all_clear() }
-}
-
-test "the lines that end the report keep their order, and come before any plan" {
-  excess = [delivery_of(none, 2, 1)]
-  var servers = storeroom_of(
-    [with_lead_time(item_of("G", "['GLV']"), "60"), item_of("B"), item_of("A")],
-    [lot_of("G", 5000)],
-    oldest_week(),
-  )
-  servers.open_lines = [
-    line_of(1, 0, excess, "PO-2", line: 1).replace("GLV", "B"),
-    line_of(1, 0, excess, "PO-1", line: 10).replace("GLV", "A"),
-    line_of(1, 0, excess, "PO-1", line: 9),
-    line_of(1, 0, excess, "PO-1", line: 1).replace("GLV", "RETIRED"),
-  ]
-  stdout = """
-    From 2027-03-01 through 2027-04-11, 0 of 3 supplies will run short.
-
-    No recent usage, so no demand was forecast: A, B
-
-    Not among the storeroom's items, so left out: RETIRED
-
-    Averaged without its unused weeks: G
-
-    Out of stock and on order, with no recent usage: A, B
-
-    Lead time reaches past the forecast, so try more --weeks: G
-
-    Promised more than was ordered, so check the dates: PO-1 line 9, PO-1 line 10, PO-2 line 1
-
-    """
-  with Peers = take servers {
-    with_servers(() => {
-      expect run_command("") == CommandResult { stdout }
-      expect run_command("--plan")
-        == CommandResult { stdout: "{stdout}\nNothing to chase or order.\n" }
-    })
-  }
-}
 
 // ## Finding a bad record
 

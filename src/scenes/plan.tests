@@ -2,9 +2,7 @@
 import server/scenarios { CommandResult, Peers, run_command }
 import ../main { with_servers }
 import ./expected { expect_plan, expect_report, plan_row, short_row }
-import ./records {
-  daily_usage, date_text, delivery_of, item_of, line_of, lot_of, order_of, receipt_of,
-}
+import ./records { date_text, delivery_of, item_of, line_of, lot_of, order_of, receipt_of }
 import ./servers { Servers }
 
 with scenarios
