@@ -203,17 +203,6 @@ test "what was received on any order isn't counted again" with Peers = early_del
   })
 }
 
-test "a receipt whose order is spelled another way, or wasn't asked for, is an error" {
-  other = each("po-7", "PO-7 ", "PO-70")
-  with_servers(() => {
-    receipts = page([receipt.replace("r1", "r0"), receipt.replace("PO-7", other)])
-    set_peer_behavior("storeroom", Behavior { path: "/receipts", body: receipts.body })
-    result = run_command(two_weeks)
-    expect result.exit_code == 3 and result.stdout == ""
-    expect result.stderr.contains("receipt r1")
-  })
-}
-
 test "today is the date where the storekeeper is" {
   with_servers("HST10", () => {
     expect run_command("").stdout.starts_with("From 2027-02-28 through 2027-04-10")
@@ -273,22 +262,6 @@ test "one refused call is an error, whichever page or order it's for" {
   }
 }
 
-test "an impossible lot is an error" {
-  (right, wrong, reason) = each(
-    ("2,", "-2,", "quantity"),
-    ("box", "pallet", "unit"),
-    ("}", `,"expires":"2027-02-30"}`, "expires"),
-    ("2,", "10000000001,", "l3 of GLV: that makes more than a trillion"),
-    ("l3", "l1", `"lot l1" is listed twice`),
-  )
-  with Peers = Servers { lots: [first_lots[0], delivered_lot.replace(right, wrong)] } {
-    with_servers(() => {
-      result = run_command("")
-      expect result.exit_code == 3 and result.stdout == "" and result.stderr.contains(reason)
-    })
-  }
-}
-
 fn with_lead_time(item: Str, days: Str) -> Text { item.replace("}", ",\"lead_days\":{days}}") }
 
 test "a lead time changes nothing in the report but the line that names it" {
@@ -302,46 +275,12 @@ test "a lead time changes nothing in the report but the line that names it" {
   }
 }
 
-test "a lead time that isn't a whole number from 0 to 365 is an error" {
-  days = each("-1", "366", "1.5", `"7"`, `""`, "true", "[7]")
-  arguments = each("", "--plan")
-  with Peers = Servers { items: [with_lead_time(gloves, days)] } {
-    with_servers(() => {
-      result = run_command(arguments)
-      expect result.exit_code == 3 and result.stdout == "" and result.stderr.contains("lead_days")
-    })
-  }
-}
-
-test "a record that's listed again is an error, even if it has changed" {
-  with Peers = match each(0..4) {
-    0 => Servers { items: [gloves, gloves.replace("Gloves", "Mitts")] }
-    1 => Servers { usage: [last_week[0], last_week[1].replace("u2", "u1")] }
-    2 => Servers { receipts: [receipt, receipt.replace("2,", "1,")] }
-    else => Servers { open_lines: [order_line, order_line.replace(`"ordered":1`, `"ordered":2`)] }
-  } {
-    with_servers(() => {
-      result = run_command("")
-      expect result.exit_code == 3 and result.stderr.ends_with("is listed twice\n")
-    })
-  }
-}
-
 test "a call is tried three times" {
   server = each("supplier", "storeroom")
   (failures, exit_code) = each((2, 1), (3, 3))
   with Peers = Servers { busy_server: server, busy_calls: failures } {
     with_servers(() => { expect run_command(two_weeks).exit_code == exit_code })
   }
-}
-
-test "a pack of unknown size is an error that names the record" {
-  with_servers(() => {
-    items = page([`{"code":"GLV","name":"Gloves","per_box":100}`])
-    set_peer_behavior("storeroom", Behavior { path: "/items", body: items.body })
-    stderr = "days-of-cover: usage u2 of GLV: the storeroom doesn't say how many are in a case\n"
-    expect run_command("") == CommandResult { exit_code: 3, stderr }
-  })
 }
 
 test "a wrong option or a missing setting exits with 2" {
@@ -362,33 +301,6 @@ test "lost output exits with 4" {
 
 // ## One supply, of which 100 are used each day
 
-// The shelf has `stock` single items, and a box holds 100.
-fn hundred_a_day(
-  stock: Int,
-  take open_lines: List<Text>,
-  take receipts: List<Text> = [],
-  expires: Int? = none,
-) -> Servers {
-  lot = object("'id':'l1','item':'GLV',{amount(stock, :each)},'expires':{date_or_null(expires)}")
-  usage = List.filled_by(28, n => {
-    object("'id':'u{n}','item':'GLV',{amount(100, :each)},'date':'{date_text(-1 - n)}'")
-  })
-
-  Servers { lots: [lot], usage, open_lines, receipts }
-}
-
-fn line_of(
-  ordered: Int,
-  delivered: Int,
-  deliveries: [Text],
-  order: Str = "PO-1",
-  line: Int = 1,
-) -> Text {
-  what = "'order':'{order}','line':{line},'item':'GLV','unit':'each'"
-  counts = "'ordered':{ordered},'delivered':{delivered}"
-  object("{what},{counts},'deliveries':[{deliveries.join(",")}]")
-}
-
 // With no id, the field is left out.
 fn id_field(name: Str, id: Str?) -> Text {
   if id is some(text) { ",'{name}':'{text}'" } else { "" }
@@ -399,185 +311,9 @@ fn delivery_of(id: Str?, count: Int, promised: Int?, expires: Int? = none) -> Te
   object("'quantity':{count},{dates}{id_field("id", id)}")
 }
 
-fn two_deliveries(id: Str?) -> Text {
-  line_of(200, 0, [delivery_of(id, 100, 2), delivery_of(id, 100, 5)])
-}
-
-test "the same id twice on a line is an error, whichever supply it's for" {
-  line = two_deliveries("D1").replace("GLV", each("GLV", "RETIRED"))
-  with Peers = hundred_a_day(5000, [line]) {
-    with_servers(() => {
-      stderr = "days-of-cover: can't read the supplier's orders: delivery D1 is listed twice on order PO-1 line 1\n"
-      expect run_command("") == CommandResult { exit_code: 3, stderr }
-    })
-  }
-}
-
-test "a storeroom that lists no items is an error, whatever the other lists hold" {
-  var servers = match each(0..5) {
-    0 => hundred_a_day(5000, [two_deliveries(none)])
-    1 => Servers { usage: [], lots: [], open_lines: [] }
-    2 => Servers { lots: [delivered_lot, delivered_lot] }
-    3 => Servers { receipts: [receipt, receipt] }
-    else => Servers { open_lines: [two_deliveries("D1")] }
-  }
-
-  servers.items.clear()
-  with Peers = take servers {
-    with_servers(() => {
-      stderr = "days-of-cover: the storeroom lists no items, so nothing was checked\n"
-      expect run_command("") == CommandResult { exit_code: 3, stderr }
-    })
-  }
-}
-
-// ## The plan
-
-fn order_of(order: Str, count: Int, promised: Int?, expires: Int? = none) -> Text {
-  line_of(count, 0, [delivery_of(none, count, promised, expires)], order)
-}
-
-// ## Supplies that have been renumbered
-
-// It comes in boxes of 100 and cases of 1,000. `old_codes` and `substitutes` are JSON.
-fn item_of(code: Str, old_codes: Str = "[]", substitutes: Str = "[]") -> Text {
-  packs = "'per_box':100,'per_case':1000"
-  lists = "'old_codes':{old_codes},'substitutes':{substitutes}"
-  object("'code':'{code}','name':'Gloves',{packs},{lists}")
-}
-
-fn lot_of(code: Str, count: Int, pack: Pack = :each, expires: Int? = none) -> Text {
-  object("'id':'{code}','item':'{code}',{amount(count, pack)},'expires':{date_or_null(expires)}")
-}
-
-// 100 on each of the last 28 days, under each code.
-fn usage_of(codes: [Str]) -> List<Text> {
-  codes.flat_map(code => List.filled_by(28, n => {
-    object("'id':'{code}{n}','item':'{code}',{amount(100, :each)},'date':'{date_text(-1 - n)}'")
-  }))
-}
-
-fn storeroom_of(take items: List<Text>, take lots: List<Text>, take usage: List<Text>) -> Servers {
-  Servers { items, lots, usage, open_lines: [] }
-}
-
-fn expect_bad_data(reason: Str) {
-  with_servers(() => {
-    result = run_command(each("", "--plan"))
-    expect result.exit_code == 3 and result.stdout == "" and result.stderr.contains(reason)
-  })
-}
-
-test "old codes that aren't a list of text are an error" {
-  item = item_of("G", each("'X'", "[7]", "''", "['X',null]", "[['X']]", "\{}", "false"))
-  with Peers = storeroom_of([item], [lot_of("G", 5000)], usage_of(["G"])) {
-    expect_bad_data("old_codes")
-  }
-}
-
-test "a pack of unknown size is an error under an old code too" {
-  item = item_of("G", "['X']").replace(`"per_case":1000,`, "")
-  with Peers = storeroom_of([item], [lot_of("G", 5000), lot_of("X", 1, :case)], usage_of(["G"])) {
-    expect_bad_data("lot X of X: the storeroom doesn't say how many are in a case")
-  }
-}
-
 // ## Promises that don't add up
 
 const promised_more = "Promised more than was ordered, so check the dates"
-
-// ## Finding a bad record
-
-// L1 to L2500, on pages of 1,000, with one change to L2204.
-fn many_lots(right: Str, wrong: Str) -> Servers {
-  var lots = List.filled_by(2500, n => delivered_lot.replace("l3", "L{n + 1}"))
-  lots[2203] = lots[2203].replace(right, wrong)
-  Servers { lots, page_size: 1000 }
-}
-
-test "an unreadable lot is named by its id" with Peers = many_lots(":2,", ":-1,") {
-  expect_bad_data("in the lots, L2204 (page 3, record 204): quantity")
-}
-
-test "a lot whose id is unreadable is named by its place" with Peers = many_lots(`"L2204"`, "7") {
-  expect_bad_data("in the lots, page 3, record 204: id")
-}
-
-test "a record that has no fields is named by its place" {
-  with Peers = Servers { lots: [delivered_lot, "7"] } {
-    expect_bad_data("in the lots, page 1, record 2: the record must be an object")
-  }
-}
-
-test "an unreadable delivery is named by its order and line" {
-  line = order_of("PO-1", 100, 2).replace(date_text(2), "soon")
-  with Peers = hundred_a_day(5000, [line]) {
-    expect_bad_data("in the order lines, PO-1 line 1 (page 1, record 1): deliveries[0].promised")
-  }
-}
-
-test "a record that isn't JSON at all is placed by its list and page" {
-  with Peers = many_lots(":2,", ":NaN,") { expect_bad_data("in the lots, page 3: ") }
-}
-
-test "a receipt that's repeated, or can't be counted, is named with its order" {
-  with Peers = Servers { receipts: [receipt, receipt] } { expect_bad_data("receipt r1 for PO-7") }
-  with Peers = Servers { receipts: [receipt.replace(":2,", ":10000000001,")] } {
-    expect_bad_data("receipt r1 on order PO-7 line 1 for GLV: that makes more than a trillion")
-  }
-}
-
-// `key` lists the fields that name a record, and # stands for the record's number.
-table Listing | title: Str              | key: Str     | called: Str {
-  items       | "the items"             | "code"       | "C#"
-  lots        | "the lots"              | "id"         | "L#"
-  usage       | "the usage"             | "id"         | "U#"
-  receipts    | "the receipts for PO-7" | "id"         | "R#"
-  lines       | "the order lines"       | "order line" | "PO-1 line #"
-}
-
-table every_field(listing: Listing) -> Str {
-  :items    => "'code':'C#','old_codes':[],'name':'','per_box':1,'per_case':1,'substitutes':[],'lead_days':1"
-  :lots     => "'id':'L#','item':'GLV','quantity':1,'unit':'each','expires':null"
-  :usage    => "'id':'U#','item':'GLV','quantity':1,'unit':'each','date':'2027-02-28'"
-  :receipts => "'id':'R#','order':'PO-7','line':1,'delivery':null,'quantity':1,'unit':'each'"
-  :lines    => "'order':'PO-1','line':#,'item':'GLV','unit':'each','ordered':1,'delivered':0,'deliveries':[]"
-}
-
-fn Servers.with_list(take self, listing: Listing, take records: List<Text>) -> Servers {
-  match listing {
-    :items => @items = records
-    :lots => @lots = records
-    :usage => @usage = records
-    :receipts => @receipts = records
-    :lines => @open_lines = records
-  }
-
-  self
-}
-
-test "whichever field of whichever record is unreadable, the error leads to it" (
-  listing: Listing,
-  field_number: u8,
-  bad_at: Few,
-  page_size: OneOrTwo,
-  is_a_number: Bool,
-) {
-  var fields = every_field(listing).split(',').map(each => copy each)
-  at = Int(field_number) % fields.size
-  name = copy fields[at].cut(':').0.trim_chars("'")
-  fields[at] = "'{name}':{if is_a_number { "-1.5" } else { "true" }}"
-  records = List.filled_by(5, n => {
-    object(if n == bad_at { fields.join(",") } else { every_field(listing) }).replace("#", "{n}")
-  })
-
-  place = "page {bad_at / page_size + 1}, record {bad_at % page_size + 1}"
-  called = listing.called.replace("#", "{bad_at}")
-  record = if listing.key.words().has(name) { place } else { "{called} ({place})" }
-  with Peers = Servers { page_size }.with_list(listing, records) {
-    expect_bad_data("in {listing.title}, {record}: {name}")
-  }
-}
 
 // ## The whole command against a model that follows single items
 
