@@ -190,6 +190,20 @@ test "a pack of unknown size is an error that names the record" {
   }
 }
 
+test "of the records that can't be counted, usage is named first, then a lot, then an order line" {
+  items = [item_of(per_case: none)]
+  (usage, lots) = ([use_of(-1, 1, :case, id: "U1")], [lot_of(1, :case, id: "L1")])
+  open_lines = [line_of(1, 0, [], pack: :case)]
+  with Peers = Servers { items, usage, lots, open_lines } {
+    expect_error("usage U1 of G: {no_case_size}")
+  }
+
+  with Peers = Servers { items, lots, open_lines } { expect_error("lot L1 of G: {no_case_size}") }
+  with Peers = Servers { items, open_lines } {
+    expect_error("order PO-1 line 1 for G: {no_case_size}")
+  }
+}
+
 test "a pack of unknown size is an error under an old code too" {
   with Peers = Servers {
     items: [item_of("G", "['X']", per_case: none)],

@@ -57,6 +57,12 @@ test "a supply that's been out of stock for the whole history is named if it's o
   with Peers = unused_and_on_order() { expect_report(0, ["{no_usage}: G", "{out_of_stock}: G"]) }
 }
 
+test "what's called delivered but isn't booked in is still on order" {
+  with Peers = Servers { usage: [], open_lines: [line_of(500, 500, [])] } {
+    expect_report(0, ["{no_usage}: G", "{out_of_stock}: G"])
+  }
+}
+
 test "an unused supply isn't named again if it has stock, or nothing is still to come" {
   var servers = unused_and_on_order()
   match each(0..3) {
@@ -81,6 +87,17 @@ test "a lead time isn't named if it's within the forecast, or there's no demand"
   with Peers = Servers { items: [item_of(lead_days: "41")], lots } { expect_report(0, []) }
   with Peers = Servers { items: [item_of(lead_days: "60")], lots, usage: [] } {
     expect_report(0, ["{no_usage}: G"])
+  }
+}
+
+test "a lead time of 364 reaches past even the longest forecast" {
+  lots = [lot_of(40_000)]
+  with Peers = Servers { items: [item_of(lead_days: "364")], lots } {
+    expect_report(0, ["{long_lead_time}: G"], "--weeks 52")
+  }
+
+  with Peers = Servers { items: [item_of(lead_days: "363")], lots } {
+    expect_report(0, [], "--weeks 52")
   }
 }
 

@@ -1,6 +1,6 @@
 // Which deliveries are counted on and chased, given what has been booked in.
 import server/scenarios { Peers }
-import ./expected { expect_all_clear, expect_report, order_more, short_row }
+import ./expected { expect_all_clear, expect_plan, expect_report, order_more, plan_row, short_row }
 import ./records { delivery_of, line_of, lot_of, order_of, receipt_of }
 import ./servers { Servers }
 
@@ -104,6 +104,19 @@ test "a receipt and a delivery that both have no id aren't a match" {
   }
 }
 
+test "receipts for two orders may share an id, and each comes off its own" {
+  with Peers = Servers {
+    lots: [lot_of(2000)],
+    open_lines: [order_of("PO-1", 1000, 10), order_of("PO-2", 1000, 10)],
+    receipts: [
+      receipt_of(none, 1000, order: "PO-1", id: "R1"),
+      receipt_of(none, 1000, order: "PO-2", id: "R1"),
+    ],
+  } {
+    expect_report(1, [short_row(20, 41, "2,200", order_more)])
+  }
+}
+
 // ## The order to chase
 
 test "a part that may have come already is chased before one that's promised for later" {
@@ -141,6 +154,22 @@ test "a later shortage is only offered a part if the earlier one leaves some of 
     expect_report(1, [
       short_row(5, 9, "500", part),
       short_row(14, 41, "2,800", if has_some_left { part } else { order_more }, is_again: true),
+    ])
+  }
+}
+
+test "a line's undated units are one part, apart from a delivery that has an expiry" {
+  deliveries = [
+    delivery_of(none, 300, none),
+    delivery_of(none, 200, none, expires: 30),
+    delivery_of(none, 100, none),
+  ]
+  with Peers = Servers { open_lines: [line_of(1000, 0, deliveries)] } {
+    expect_report(1, [short_row(0, 41, "4,200", "PO-1 line 1: 800 with no promised date")])
+    expect_plan(1, [
+      plan_row(0, 0, "Chase PO-1 line 1: 200 with no promised date"),
+      plan_row(2, 0, "Chase PO-1 line 1: 800 with no promised date"),
+      plan_row(10, 0, "Order 4 cases (4,000 items)"),
     ])
   }
 }

@@ -1,6 +1,8 @@
 // What a substitute lends, and how the plan treats a loan.
 import server/scenarios { Peers }
-import ./expected { expect_plan, plan_row }
+import ./expected {
+  expect_plan, expect_report, loan_row, no_usage, order_more, out_of_stock, plan_row, short_row,
+}
 import ./records { daily_usage, date_text, item_of, lot_of, order_of }
 import ./servers { Servers }
 
@@ -9,6 +11,29 @@ with scenarios
 // L is G's substitute, and has the same packs.
 const items: List<Text> = [item_of("L"), item_of("G", substitutes: "['L']")]
 const both_used = daily_usage(["G", "L"])
+
+test "a longer forecast can lend less, since the substitute needs more itself" {
+  with Peers = Servers { items, usage: both_used, lots: [lot_of(300), lot_of(5200, code: "L")] } {
+    expect_report(1, [short_row(13, 41, "2,900", order_more), loan_row(3, 12, "1,000", "L")])
+    expect_report(
+      1,
+      [short_row(6, 48, "4,300", order_more), loan_row(3, 5, "300", "L")],
+      "--weeks 7",
+    )
+  }
+}
+
+test "a substitute's overdue order isn't offered for chasing" {
+  with Peers = Servers { items, open_lines: [order_of("PO-1", 5000, -3, code: "L")] } {
+    expect_report(1, [short_row(0, 41, "4,200", order_more), "{no_usage}: L", "{out_of_stock}: L"])
+  }
+}
+
+test "nothing is borrowed while a supply has its own stock, even if the substitute will expire" {
+  with Peers = Servers { items, lots: [lot_of(2200), lot_of(2000, expires: 19, code: "L")] } {
+    expect_report(1, [short_row(22, 41, "2,000", order_more), "{no_usage}: L"])
+  }
+}
 
 test "the plan doesn't count on a loan" {
   with Peers = Servers { items, usage: both_used, lots: [lot_of(300), lot_of(10_000, code: "L")] } {
