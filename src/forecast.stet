@@ -1,5 +1,6 @@
 // Plays the coming days forward, to find what each supply lacks on each of them.
-import ./orders { Incoming, LeadDays }
+import ./calendar { LeadDays }
+import ./orders { Incoming }
 import ./shelf {
   Batch, Day, Shelf, after_draw, can_spare, is_draw, on_hand, shortfalls, usable_between,
 }

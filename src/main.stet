@@ -6,11 +6,13 @@ import io
 import system
 import time
 import zone
+import ./calendar { Period }
+import ./catalog { SharedCode }
 import ./demand { Weeks }
 import ./report { Report }
 import ./storeroom
 import ./supplier
-import ./supplies { BadRecord, Period, SharedCode }
+import ./supplies { BadRecord }
 
 // Lists the supplies that will run short, and the orders worth chasing. Set STOREROOM_URL,
 // STOREROOM_TOKEN, SUPPLIER_URL and SUPPLIER_TOKEN first.

@@ -2,9 +2,6 @@
 import ./shelf { Batch, Day, no_expiry }
 import ./units { Units }
 
-// The calendar days that a new order takes to come.
-pub type LeadDays = Int where 0 <= it <= 365
-
 // One part of a split delivery. It has no date if the supplier hasn't committed to one.
 pub data Promise { units: Units, date: Day?, expires: Day = no_expiry }
 

@@ -1,11 +1,12 @@
 // Words the forecast for the storekeeper.
 import printf
 import unicode
+import ./calendar { LeadDays, Period }
 import ./forecast { Outcome, Supply }
 import ./orders { Incoming }
 import ./plan { NewOrder }
 import ./shortages { Shortage }
-import ./supplies { Inventory, Period }
+import ./supplies { Inventory }
 
 pub data Report { text: Text, has_shortage: Bool }
 
@@ -149,7 +150,7 @@ fn actions(supply: Supply, period: Period) -> List<(Size, Text)> {
   to_do
 }
 
-fn order_advice(order: NewOrder, lead_days: orders.LeadDays?, period: Period) -> Text {
+fn order_advice(order: NewOrder, lead_days: LeadDays?, period: Period) -> Text {
   items = (order.count * order.pack_size).with_noun("item")
   amount: Text = match order.unit {
     :each => items

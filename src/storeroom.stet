@@ -4,7 +4,7 @@ import json { Json, RawJson }
 import tasks
 import time { Date }
 import web
-import ./orders { LeadDays }
+import ./calendar { LeadDays }
 import ./pages
 import ./units { PackSize, Packs, Unit, Units }
 

@@ -1,16 +1,16 @@
 // Joins the two servers' records into supplies, counted in single items and in days from today.
 import time { Date }
-import ./demand { Usage, Weeks }
+import ./calendar { Period, last_good_day }
+import ./catalog { Catalog, has_code, is_index_of }
+import ./demand { Usage }
 import ./forecast { Supply }
 import ./orders { Incoming, OrderLine, Promise }
-import ./shelf { Batch, Day, no_expiry }
+import ./shelf { Batch, Day }
 import ./storeroom { Item, Lot, Receipt, Records }
 import ./supplier { Delivery, Line }
 import ./units { CountError, Packs, Unit, Units }
 
 part proofs/supplies
-
-pub data Period { today: Date, weeks_back: Weeks, weeks_ahead: Weeks }
 
 // `supplies` is in order of present code. `unknown_codes` were in some record, but no item has
 // them. `overpromised` has the order and line number of each of the supplies' lines that promises
@@ -23,71 +23,7 @@ pub data Inventory {
 
 pub data BadRecord { label: Text, reason: CountError }
 
-// A record carries `code`, and the items whose present codes are `first` and `second` both have it.
-pub data SharedCode { code: Text, first: Text, second: Text }
-
-// Finds an item's position by its present code or any of its old ones.
-type Catalog {
-  positions: Map<Text, Size> = Map(),
-  shared_codes: Map<Text, SharedCode> = Map(),
-  unknown_codes: Set<Text> = Set(),
-}
-
-fn Catalog.new(items: [Item]) -> Catalog {
-  claim is_index_of(items, result.positions, result.shared_codes)
-
-  var catalog = Catalog {}
-  for at, item in items {
-    invariant is_index_of(items[..at], catalog.positions, catalog.shared_codes)
-
-    for code in item.codes() {
-      if catalog.positions.get(code) is some(other) and other != at {
-        catalog.shared_codes[code] = SharedCode {
-          code,
-          first: items[other].code,
-          second: item.code,
-        }
-      }
-
-      catalog.positions[code] = at
-    }
-  }
-
-  catalog
-}
-
-fn Catalog.find(edit self, code: Str) -> Size? {
-  // Giving a record to both items would count it twice, and a guess could give a false all-clear.
-  if @shared_codes.get(code) is some(clash) { fail clash }
-  if not @positions.has(code) { @unknown_codes.add(code) }
-  @positions.get(code)
-}
-
-fn Catalog.find_all(edit self, codes: [Text]) -> List<Size> {
-  claim identical(@positions, old @positions) and identical(@shared_codes, old @shared_codes)
-  claim if succeeds {
-    every at in result {
-      any code in codes { @positions.get(code) == at }
-    }
-  }
-
-  claim if succeeds {
-    every code in codes {
-      not @shared_codes.has(code) and if @positions.get(code) is some(at) { result.has(at) }
-    }
-  }
-
-  var found = List<Size>()
-  for code in codes {
-    if @find(code) is some(at) { found.push(at) }
-  }
-
-  found
-}
-
 // ## What the records mean
-
-spec fn has_code(item: Item, code: Text) -> Bool { code == item.code or item.old_codes.has(code) }
 
 spec fn is_substitute(item: Item, other: Item) -> Bool {
   any code in item.substitutes { has_code(other, code) }
@@ -114,10 +50,6 @@ spec fn counted(packs: Packs, quantity: Units, unit: Unit) -> Units {
 
 spec fn as_units(count: Int) -> Units {
   if 0 <= count <= 1_000_000_000_000 { count } else { 0 }
-}
-
-spec fn last_good_day(expires: Date?, today: Date) -> Day {
-  if expires is some(date) { time.days_between(today, date) } else { no_expiry }
 }
 
 // All of a line's own receipts, and no others.
@@ -485,14 +417,4 @@ fn total_received(receipts: [Receipt], packs: Packs) -> Units {
   }
 
   total
-}
-
-fn Period.day_of(self, date: Date) -> Day { time.days_between(@today, date) }
-
-fn Period.expiry_of(self, expires: Date?) -> Day {
-  if expires is some(date) { @day_of(date) } else { no_expiry }
-}
-
-pub fn Period.date_of(self, day: Day) -> Date {
-  @today.plus_days(day) else panic("a day is a record's date, or within a year of today")
 }

@@ -1,3 +1,4 @@
+import ./shelf { no_expiry }
 import ./storeroom { Use }
 import ./supplier { Delivery }
 

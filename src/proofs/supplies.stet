@@ -37,18 +37,3 @@ proof fn rests_join(
     is_rest_of_line(line, more, receipts_for(line, receipts), packs, today)
   claim is_rest_of(lines + [line], parts + more, receipts, packs, today)
 }
-
-// Each of an item's codes leads to that item, unless it's marked as shared.
-spec fn is_index_of(
-  items: [Item],
-  positions: Map<Text, Size>,
-  shared_codes: Map<Text, SharedCode>,
-) -> Bool {
-  (every at, item in items {
-    every code: Text {
-      if has_code(item, code) {
-        positions.get(code) == at or (positions.has(code) and shared_codes.has(code))
-      }
-    }
-  }) and every code, at in positions { at < items.size and has_code(items[at], code) }
-}
