@@ -2,6 +2,8 @@
 import ./shelf { Batch, Day, no_expiry }
 import ./units { Units }
 
+part proofs/orders
+
 // One part of a split delivery. It has no date if the supplier hasn't committed to one.
 pub data Promise { units: Units, date: Day?, expires: Day = no_expiry }
 
@@ -44,113 +46,13 @@ pub fn Incoming.batch(self) -> Batch? {
   Batch { left: @units, arrives: day, expires: @expires }
 }
 
-spec fn units_due(part: Incoming) -> Int {
-  if part.status is :due(_) { part.units } else { 0 }
-}
-
-spec fn is_as_promised(part: Incoming, promises: [Promise]) -> Bool {
-  :due(day) = part.status else return true
-  day >= 0 and any promise in promises {
-    promise.date == day and part.expires <= promise.expires and part.units <= promise.units
-  }
-}
-
-spec fn has_its_expiry(part: Incoming, promises: [Promise]) -> Bool {
-  match part.status {
-    :overdue(day) | :maybe_received(day) => any promise in promises {
-      promise.date == day and promise.expires == part.expires
-    }
-    :not_booked_in | :due(_) | :undated => true
-  }
-}
-
-pub spec fn due_by(parts: [Incoming], last: Int) -> Int {
-  parts.sum(part => if part.status is :due(day) and day <= last { part.units } else { 0 })
-}
-
-spec fn overdue(parts: [Incoming]) -> Int {
-  parts.sum(part => if part.status is :overdue(_) { part.units } else { 0 })
-}
-
-spec fn not_booked_in(parts: [Incoming]) -> Int {
-  parts.sum(part => if part.status is :not_booked_in { part.units } else { 0 })
-}
-
-spec fn promised_by(promises: [Promise], last: Int) -> Int {
-  promises.sum(promise => if promise.date is some(day) and day <= last { promise.units } else { 0 })
-}
-
-spec fn unrecorded(line: OrderLine, received: Int) -> Int { max(received - line.delivered, 0) }
-
-// The promised units that won't come, as they're more than was ordered.
-spec fn excess(line: OrderLine) -> Int {
-  max(line.delivered + line.promises.sum(promise => promise.units) - line.ordered, 0)
-}
-
-// What's promised from today through `last`, once `surplus` has come off the earliest promises.
-spec fn still_coming(promises: [Promise], surplus: Int, last: Int) -> Int {
-  max(promised_by(promises, last) - max(promised_by(promises, -1), surplus), 0)
-}
-
-pub spec fn still_due_by(line: OrderLine, received: Int, last: Int) -> Int {
-  max(still_coming(line.promises, excess(line), last) - unrecorded(line, received), 0)
-}
-
-// Whichever promises the receipts were for, what keeps through `until` is the same.
-spec fn keeps_its_dates(line: OrderLine, received: Int, until: Int) -> Bool {
-  received <= line.delivered or every promise in line.promises { until <= promise.expires }
-}
-
-// The units that are counted on to come on `day`, and to keep through `until`.
-pub spec fn due_with(parts: [Incoming], day: Int, until: Int) -> Int {
-  parts.sum(part => if part.status is :due(due) and due == day and until <= part.expires {
-    part.units
-  } else {
-    0
-  })
-}
-
-pub spec fn promised_with(promises: [Promise], day: Int, until: Int) -> Int {
-  promises.sum(
-    promise => if promise.date is some(date) and date == day and until <= promise.expires {
-      promise.units
-    } else {
-      0
-    }
-  )
-}
-
-// The units that are counted on to come by `last`, and to keep through `until`.
-pub spec fn due_and_good(parts: [Incoming], last: Int, until: Int) -> Int {
-  parts.sum(part => if part.status is :due(day) and day <= last and until <= part.expires {
-    part.units
-  } else {
-    0
-  })
-}
-
-spec fn promised_and_good(promises: [Promise], last: Int, until: Int) -> Int {
-  promises.sum(
-    promise => if promise.date is some(day) and 0 <= day <= last and until <= promise.expires {
-      promise.units
-    } else {
-      0
-    }
-  )
-}
-
-// How many of those are yet to come, even if every unrecorded receipt was for one of them.
-pub spec fn surely_unreceived(line: OrderLine, received: Int, last: Int, until: Int) -> Int {
-  max(promised_and_good(line.promises, last, until) - unrecorded(line, received), 0)
-}
-
 pub fn OrderLine.outstanding(self, received: Units) -> List<Incoming> {
   spec stale = excess(self) + unrecorded(self, received)
 
   // The harm to rule out is counting on what has come already, whichever promises it was for.
   claim every last: Size {
     every until: Day {
-      due_and_good(result, last, until) <= surely_unreceived(self, received, last, until)
+      due_by_and_good(result, last, until) <= surely_unreceived(self, received, last, until)
     }
   }
 
@@ -177,10 +79,10 @@ pub fn OrderLine.outstanding(self, received: Units) -> List<Incoming> {
   // expiry is only brought forward after an unrecorded receipt, and at most to the line's earliest.
   claim every day: Size {
     every until: Day {
-      promised = promised_with(@promises, day, until)
-      due_with(result, day, until) <= promised
+      promised = promised_on_and_good(@promises, day, until)
+      due_on_and_good(result, day, until) <= promised
         and if keeps_its_dates(self, received, until) {
-          due_with(result, day, until) >= promised - stale
+          due_on_and_good(result, day, until) >= promised - stale
         }
     }
   }
@@ -223,7 +125,7 @@ pub fn OrderLine.outstanding(self, received: Units) -> List<Incoming> {
     // What keeps as long as `good_until` covers the units that have been put in doubt so far.
     invariant every until: Day {
       if until <= good_until {
-        promised_and_good(by_date[..at], ever, until) >= unrecorded_units - to_doubt
+        promised_by_and_good(by_date[..at], ever, until) >= unrecorded_units - to_doubt
       } else {
         not keeps_its_dates(self, received, until)
       }
@@ -231,17 +133,17 @@ pub fn OrderLine.outstanding(self, received: Units) -> List<Incoming> {
 
     invariant every last: Size {
       every until: Day {
-        due_and_good(parts, last, until)
-          <= max(promised_and_good(by_date[..at], last, until) - unrecorded_units, 0)
+        due_by_and_good(parts, last, until)
+          <= max(promised_by_and_good(by_date[..at], last, until) - unrecorded_units, 0)
       }
     }
 
     invariant every last: Size {
       every until: Day {
-        promised = promised_with(by_date[..at], last, until)
-        due_with(parts, last, until) <= promised
+        promised = promised_on_and_good(by_date[..at], last, until)
+        due_on_and_good(parts, last, until) <= promised
           and if keeps_its_dates(self, received, until) {
-            due_with(parts, last, until) >= promised - (stale - to_drop - to_doubt)
+            due_on_and_good(parts, last, until) >= promised - (stale - to_drop - to_doubt)
           }
       }
     }
@@ -256,8 +158,8 @@ pub fn OrderLine.outstanding(self, received: Units) -> List<Incoming> {
     prove every last: Day {
       every until: Day {
         if day <= last {
-          promised_and_good(by_date[..at], last, until)
-            == promised_and_good(by_date[..at], ever, until)
+          promised_by_and_good(by_date[..at], last, until)
+            == promised_by_and_good(by_date[..at], ever, until)
         }
       }
     }

@@ -170,10 +170,10 @@ spec fn is_rest_of(
     })
     and every day: Size {
       every expires: Day {
-        orders.due_with(parts, day, expires) <= lines.sum(
+        orders.due_on_and_good(parts, day, expires) <= lines.sum(
           line => unbooked_on(line, receipts_for(line, receipts), packs, today, day, expires)
         )
-          and orders.due_and_good(parts, day, expires)
+          and orders.due_by_and_good(parts, day, expires)
             <= lines.sum(line => unreceived_by(line, receipts, packs, today, day, expires))
       }
     }

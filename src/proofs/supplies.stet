@@ -16,9 +16,9 @@ spec fn is_rest_of_line(
     })
     and every day: Size {
       every expires: Day {
-        orders.due_with(parts, day, expires)
+        orders.due_on_and_good(parts, day, expires)
             <= unbooked_on(line, own_receipts, packs, today, day, expires)
-          and orders.due_and_good(parts, day, expires)
+          and orders.due_by_and_good(parts, day, expires)
             <= orders.surely_unreceived(order_line, received, day, expires)
       }
     }

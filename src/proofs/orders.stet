@@ -1,0 +1,110 @@
+// The terms in the claims on what's still to come, and why those claims hold.
+//
+// In a name, "on" counts the units of just one day, and "by" those of every day through `last`.
+// "And good" counts only those that keep through `until`.
+part of orders
+
+// ## The parts that are still to come
+
+spec fn is_as_promised(part: Incoming, promises: [Promise]) -> Bool {
+  :due(day) = part.status else return true
+  day >= 0 and any promise in promises {
+    promise.date == day and part.expires <= promise.expires and part.units <= promise.units
+  }
+}
+
+spec fn has_its_expiry(part: Incoming, promises: [Promise]) -> Bool {
+  match part.status {
+    :overdue(day) | :maybe_received(day) => any promise in promises {
+      promise.date == day and promise.expires == part.expires
+    }
+    :not_booked_in | :due(_) | :undated => true
+  }
+}
+
+spec fn units_due(part: Incoming) -> Int {
+  if part.status is :due(_) { part.units } else { 0 }
+}
+
+spec fn overdue(parts: [Incoming]) -> Int {
+  parts.sum(part => if part.status is :overdue(_) { part.units } else { 0 })
+}
+
+spec fn not_booked_in(parts: [Incoming]) -> Int {
+  parts.sum(part => if part.status is :not_booked_in { part.units } else { 0 })
+}
+
+pub spec fn due_by(parts: [Incoming], last: Int) -> Int {
+  parts.sum(part => if part.status is :due(day) and day <= last { part.units } else { 0 })
+}
+
+pub spec fn due_on_and_good(parts: [Incoming], day: Int, until: Int) -> Int {
+  parts.sum(part => if part.status is :due(due) and due == day and until <= part.expires {
+    part.units
+  } else {
+    0
+  })
+}
+
+pub spec fn due_by_and_good(parts: [Incoming], last: Int, until: Int) -> Int {
+  parts.sum(part => if part.status is :due(day) and day <= last and until <= part.expires {
+    part.units
+  } else {
+    0
+  })
+}
+
+// ## The supplier's promises
+
+// This includes what's overdue.
+spec fn promised_by(promises: [Promise], last: Int) -> Int {
+  promises.sum(promise => if promise.date is some(day) and day <= last { promise.units } else { 0 })
+}
+
+spec fn promised_on_and_good(promises: [Promise], day: Int, until: Int) -> Int {
+  promises.sum(
+    promise => if promise.date is some(date) and date == day and until <= promise.expires {
+      promise.units
+    } else {
+      0
+    }
+  )
+}
+
+// This leaves out what's overdue.
+spec fn promised_by_and_good(promises: [Promise], last: Int, until: Int) -> Int {
+  promises.sum(
+    promise => if promise.date is some(day) and 0 <= day <= last and until <= promise.expires {
+      promise.units
+    } else {
+      0
+    }
+  )
+}
+
+// What has been booked in beyond what the supplier calls delivered.
+spec fn unrecorded(line: OrderLine, received: Int) -> Int { max(received - line.delivered, 0) }
+
+// The promised units that won't come, as they're more than was ordered.
+spec fn excess(line: OrderLine) -> Int {
+  max(line.delivered + line.promises.sum(promise => promise.units) - line.ordered, 0)
+}
+
+// What's promised from today through `last`, once `surplus` has come off the earliest promises.
+spec fn still_coming(promises: [Promise], surplus: Int, last: Int) -> Int {
+  max(promised_by(promises, last) - max(promised_by(promises, -1), surplus), 0)
+}
+
+pub spec fn still_due_by(line: OrderLine, received: Int, last: Int) -> Int {
+  max(still_coming(line.promises, excess(line), last) - unrecorded(line, received), 0)
+}
+
+// How much of `promised_by_and_good` is yet to come, even if every unrecorded receipt was for it.
+pub spec fn surely_unreceived(line: OrderLine, received: Int, last: Int, until: Int) -> Int {
+  max(promised_by_and_good(line.promises, last, until) - unrecorded(line, received), 0)
+}
+
+// Whichever promises the receipts were for, what keeps through `until` is the same.
+spec fn keeps_its_dates(line: OrderLine, received: Int, until: Int) -> Bool {
+  received <= line.delivered or every promise in line.promises { until <= promise.expires }
+}
