@@ -12,7 +12,8 @@ import ./demand { Weeks }
 import ./report { Report }
 import ./storeroom
 import ./supplier
-import ./supplies { BadRecord }
+import ./supplies
+import ./units { BadRecord }
 
 // Lists the supplies that will run short, and the orders worth chasing. Set STOREROOM_URL,
 // STOREROOM_TOKEN, SUPPLIER_URL and SUPPLIER_TOKEN first.

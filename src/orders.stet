@@ -1,6 +1,11 @@
-// Works out what's still to come on an order line, given what the storeroom has received.
+// Works out what's still to come on an order line, given what the storeroom has received. Receipts
+// are matched to the deliveries that they name, and whatever's left is matched by the line's total.
+import time { Date }
+import ./calendar { Period, last_good_day }
 import ./shelf { Batch, Day, no_expiry }
-import ./units { Units }
+import ./storeroom { Receipt }
+import ./supplier { Delivery, Line }
+import ./units { BadRecord, CountError, Packs, Unit, Units, as_units, counted }
 
 part proofs/orders
 
@@ -45,6 +50,74 @@ pub fn Incoming.batch(self) -> Batch? {
   :due(day) = @status else return none
   Batch { left: @units, arrives: day, expires: @expires }
 }
+
+// `packs` are those of the line's supply.
+pub fn still_to_come(
+  line: Line,
+  own_receipts: [Receipt],
+  packs: Packs,
+  period: Period,
+) -> List<Incoming> {
+  claim if succeeds {
+    is_rest_of_one_line(line, result, own_receipts, packs, period.today)
+  }
+
+  in_singles = caught_up(line, own_receipts, packs, period) catch CountError(reason) {
+    fail BadRecord { label: line.label(), reason }
+  }
+
+  in_singles.outstanding(total_received(line, own_receipts, packs))
+}
+
+// ## Matching receipts by id
+
+// Returns the line in single items, as if the supplier had already recorded what's been booked in
+// under the ids of its deliveries.
+fn caught_up(line: Line, own_receipts: [Receipt], packs: Packs, period: Period) -> OrderLine {
+  claim if succeeds {
+    result == counted_line(line, own_receipts, packs, period.today)
+  }
+
+  by_delivery = own_receipts.group_by(receipt => copy receipt.delivery)
+  ordered = packs.singles(line.ordered, line.unit)
+  var delivered = packs.singles(line.delivered, line.unit), promises = List<Promise>()
+  for at, delivery in line.deliveries {
+    invariant delivered
+      == counted(packs, line.delivered, line.unit)
+        + line.deliveries[..at].sum(each => arrived_of(each, line.unit, own_receipts, packs))
+    invariant promises == line.deliveries[..at].map(
+      each => rest_of(each, line.unit, own_receipts, packs, period.today)
+    )
+
+    listed = packs.singles(delivery.quantity, line.unit)
+    named = if delivery.has_id() { by_delivery.get(delivery.id) else [] } else { [] }
+    arrived = min(listed, total_received(line, named, packs))
+    delivered = units.add(delivered, arrived)
+    promises.push(Promise {
+      units: listed - arrived,
+      date: delivery.promised.map(date => period.day_of(date)),
+      expires: period.expiry_of(delivery.expires),
+    })
+  }
+
+  OrderLine { order: line.order, line: line.line, ordered, delivered, promises }
+}
+
+// Adds up some of the line's receipts.
+fn total_received(line: Line, receipts: [Receipt], packs: Packs) -> Units {
+  claim if succeeds { result == sum_of(receipts, packs) }
+
+  var total: Units = 0
+  for receipt in receipts {
+    total = units.add(total, packs.singles(receipt.quantity, receipt.unit)) catch reason {
+      fail BadRecord { label: "receipt {receipt.id} on {line.label()}", reason }
+    }
+  }
+
+  total
+}
+
+// ## Matching receipts by total
 
 pub fn OrderLine.outstanding(self, received: Units) -> List<Incoming> {
   spec stale = excess(self) + unrecorded(self, received)

@@ -37,7 +37,7 @@ fn name_in(line: RawJson) -> Text? {
 // An empty id is the same as none.
 pub fn Delivery.has_id(self) -> Bool { @id is some(id) and not id.is_empty() }
 
-pub fn Line.label(self) -> Text { "order {@order} line {@line}" }
+pub fn Line.label(self) -> Text { "order {@order} line {@line} for {@item}" }
 
 pub fn Line.is_overpromised(self) -> Bool {
   not @deliveries.is_empty() and @deliveries.sum(each => each.quantity) > @ordered - @delivered
@@ -86,7 +86,7 @@ pub fn open_lines(api: web.Client) -> List<Line> {
     "/order-lines?status=open",
     "the order lines",
     name_in,
-    line => line.label(),
+    line => "order {line.order} line {line.line}",
   )
   for line in lines {
     if line.repeated_id() is some(id) {

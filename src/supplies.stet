@@ -4,11 +4,11 @@ import ./calendar { Period, last_good_day }
 import ./catalog { Catalog, has_code, is_index_of }
 import ./demand { Usage }
 import ./forecast { Supply }
-import ./orders { Incoming, OrderLine, Promise }
+import ./orders { Incoming, at_most_due_on, counted_line, is_rest_of_one_line, sum_of }
 import ./shelf { Batch, Day }
 import ./storeroom { Item, Lot, Receipt, Records }
-import ./supplier { Delivery, Line }
-import ./units { CountError, Packs, Unit, Units }
+import ./supplier { Line }
+import ./units { BadRecord, Packs, counted }
 
 part proofs/supplies
 
@@ -20,8 +20,6 @@ pub data Inventory {
   unknown_codes: List<Text>,
   overpromised: List<(Text, Int)> = [],
 }
-
-pub data BadRecord { label: Text, reason: CountError }
 
 // ## What the records mean
 
@@ -39,67 +37,13 @@ spec fn has_one_owner_at_most(items: [Item], code: Text) -> Bool {
 
 spec fn packs_of(item: Item) -> Packs { Packs { per_box: item.per_box, per_case: item.per_case } }
 
-// A record whose pack has no size, or that's over the limit, is refused before this matters.
-spec fn counted(packs: Packs, quantity: Units, unit: Unit) -> Units {
-  as_units(match unit {
-    :each => quantity
-    :box => quantity * (packs.per_box else 0)
-    :case => quantity * (packs.per_case else 0)
-  })
-}
-
-spec fn as_units(count: Int) -> Units {
-  if 0 <= count <= 1_000_000_000_000 { count } else { 0 }
-}
-
 // All of a line's own receipts, and no others.
 spec fn receipts_for(line: Line, receipts: [Receipt]) -> [Receipt] {
   receipts.filter(receipt => receipt.order == line.order and receipt.line == line.line)
 }
 
-spec fn sum_of(receipts: [Receipt], packs: Packs) -> Int {
-  receipts.sum(receipt => counted(packs, receipt.quantity, receipt.unit))
-}
-
 spec fn received_on(line: Line, receipts: [Receipt], packs: Packs) -> Int {
   sum_of(receipts_for(line, receipts), packs)
-}
-
-// How much of a delivery its line's receipts have booked in under its id.
-spec fn booked_in(delivery: Delivery, own_receipts: [Receipt], packs: Packs) -> Int {
-  if delivery.id is none or delivery.id == "" { return 0 }
-  sum_of(own_receipts.filter(receipt => receipt.delivery == delivery.id), packs)
-}
-
-spec fn arrived_of(delivery: Delivery, unit: Unit, own_receipts: [Receipt], packs: Packs) -> Int {
-  min(booked_in(delivery, own_receipts, packs), counted(packs, delivery.quantity, unit))
-}
-
-spec fn rest_of(
-  delivery: Delivery,
-  unit: Unit,
-  own_receipts: [Receipt],
-  packs: Packs,
-  today: Date,
-) -> Promise {
-  listed = counted(packs, delivery.quantity, unit)
-  Promise {
-    units: as_units(listed - arrived_of(delivery, unit, own_receipts, packs)),
-    date: delivery.promised.map(date => time.days_between(today, date)),
-    expires: last_good_day(delivery.expires, today),
-  }
-}
-
-// What's booked in under a delivery's id counts as delivered, up to that delivery's quantity.
-spec fn counted_line(line: Line, own_receipts: [Receipt], packs: Packs, today: Date) -> OrderLine {
-  arrived = line.deliveries.sum(each => arrived_of(each, line.unit, own_receipts, packs))
-  OrderLine {
-    order: line.order,
-    line: line.line,
-    ordered: counted(packs, line.ordered, line.unit),
-    delivered: as_units(counted(packs, line.delivered, line.unit) + arrived),
-    promises: line.deliveries.map(each => rest_of(each, line.unit, own_receipts, packs, today)),
-  }
 }
 
 spec fn are_lots_of(item: Item, batches: [Batch], lots: [Lot], today: Date) -> Bool {
@@ -118,28 +62,6 @@ spec fn unreceived(line: Line, receipts: [Receipt], packs: Packs, today: Date) -
 spec fn due_on(line: Line, receipts: [Receipt], packs: Packs, today: Date, day: Int) -> Int {
   order_line = counted_line(line, receipts_for(line, receipts), packs, today)
   orders.still_due_by(order_line, received_on(line, receipts, packs), day)
-}
-
-// What's promised for `day` and keeps through `until`, less what's booked in under its id.
-spec fn unbooked_on(
-  line: Line,
-  own_receipts: [Receipt],
-  packs: Packs,
-  today: Date,
-  day: Int,
-  until: Int,
-) -> Int {
-  line.deliveries.sum(delivery => {
-    is_for_day = delivery.promised is some(date) and time.days_between(today, date) == day
-    if is_for_day and until <= last_good_day(delivery.expires, today) {
-      max(
-        counted(packs, delivery.quantity, line.unit) - booked_in(delivery, own_receipts, packs),
-        0,
-      )
-    } else {
-      0
-    }
-  })
 }
 
 spec fn unreceived_by(
@@ -171,7 +93,7 @@ spec fn is_rest_of(
     and every day: Size {
       every expires: Day {
         orders.due_on_and_good(parts, day, expires) <= lines.sum(
-          line => unbooked_on(line, receipts_for(line, receipts), packs, today, day, expires)
+          line => at_most_due_on(line, receipts_for(line, receipts), packs, today, day, expires)
         )
           and orders.due_by_and_good(parts, day, expires)
             <= lines.sum(line => unreceived_by(line, receipts, packs, today, day, expires))
@@ -345,76 +267,11 @@ fn incoming_by_item(
     at = catalog.find(line.item) else continue
     own_receipts = receipts_by_line.get((copy line.order, line.line)) else []
     prove own_receipts == receipts_for(line, receipts)
-    incoming = still_to_come(line, own_receipts, items[at].packs(), period) catch e {
-      label: Text = "{line.label()} for {line.item}"
-      fail match e {
-        CountError(reason) => BadRecord { label, reason }
-        BadRecord(receipt) => BadRecord { ..receipt, label: "{receipt.label} on {label}" }
-      }
-    }
-
+    incoming = orders.still_to_come(line, own_receipts, items[at].packs(), period)
     spec own = lines[..done].filter(each => has_code(items[at], each.item))
     proof rests_join(own, by_item[at], line, incoming, receipts, packs_of(items[at]), period.today)
     by_item[at].append(incoming)
   }
 
   by_item
-}
-
-fn still_to_come(
-  line: Line,
-  own_receipts: [Receipt],
-  packs: Packs,
-  period: Period,
-) -> List<Incoming> {
-  claim if succeeds {
-    is_rest_of_line(line, result, own_receipts, packs, period.today)
-  }
-
-  caught_up(line, own_receipts, packs, period).outstanding(total_received(own_receipts, packs))
-}
-
-// Returns the line in single items, as if the supplier had already recorded what's been booked in
-// under the ids of its deliveries.
-fn caught_up(line: Line, own_receipts: [Receipt], packs: Packs, period: Period) -> OrderLine {
-  claim if succeeds {
-    result == counted_line(line, own_receipts, packs, period.today)
-  }
-
-  by_delivery = own_receipts.group_by(receipt => copy receipt.delivery)
-  ordered = packs.singles(line.ordered, line.unit)
-  var delivered = packs.singles(line.delivered, line.unit), promises = List<Promise>()
-  for at, delivery in line.deliveries {
-    invariant delivered
-      == counted(packs, line.delivered, line.unit)
-        + line.deliveries[..at].sum(each => arrived_of(each, line.unit, own_receipts, packs))
-    invariant promises == line.deliveries[..at].map(
-      each => rest_of(each, line.unit, own_receipts, packs, period.today)
-    )
-
-    listed = packs.singles(delivery.quantity, line.unit)
-    named = if delivery.has_id() { by_delivery.get(delivery.id) else [] } else { [] }
-    arrived = min(listed, total_received(named, packs))
-    delivered = units.add(delivered, arrived)
-    promises.push(Promise {
-      units: listed - arrived,
-      date: delivery.promised.map(date => period.day_of(date)),
-      expires: period.expiry_of(delivery.expires),
-    })
-  }
-
-  OrderLine { order: line.order, line: line.line, ordered, delivered, promises }
-}
-
-fn total_received(receipts: [Receipt], packs: Packs) -> Units {
-  claim if succeeds { result == sum_of(receipts, packs) }
-
-  var total: Units = 0
-  for receipt in receipts {
-    total = units.add(total, packs.singles(receipt.quantity, receipt.unit)) catch reason {
-      fail BadRecord { label: "receipt {receipt.id}", reason }
-    }
-  }
-
-  total
 }

@@ -14,6 +14,9 @@ pub data Packs { per_box: PackSize? = none, per_case: PackSize? = none }
 
 pub type CountError = no_pack_size(Unit) | too_many
 
+// A record that can't be counted. `label` names it for the storekeeper.
+pub data BadRecord { label: Text, reason: CountError }
+
 pub fn Packs.singles(self, quantity: Units, unit: Unit) -> Units {
   // A pack's size is never guessed.
   claim if succeeds {
@@ -43,3 +46,17 @@ pub fn Packs.for_ordering(self) -> (Unit, PackSize) {
 }
 
 pub fn add(a: Units, b: Units) -> Units { Units.of(a + b) else fail CountError.too_many }
+
+// What the claims mean by a record's quantity.
+// One whose pack has no size, or that's over the limit, is refused before this matters.
+pub spec fn counted(packs: Packs, quantity: Units, unit: Unit) -> Units {
+  as_units(match unit {
+    :each => quantity
+    :box => quantity * (packs.per_box else 0)
+    :case => quantity * (packs.per_case else 0)
+  })
+}
+
+pub spec fn as_units(count: Int) -> Units {
+  if 0 <= count <= 1_000_000_000_000 { count } else { 0 }
+}

@@ -108,3 +108,97 @@ pub spec fn surely_unreceived(line: OrderLine, received: Int, last: Int, until: 
 spec fn keeps_its_dates(line: OrderLine, received: Int, until: Int) -> Bool {
   received <= line.delivered or every promise in line.promises { until <= promise.expires }
 }
+
+// ## A line as the servers send it
+
+pub spec fn sum_of(receipts: [Receipt], packs: Packs) -> Int {
+  receipts.sum(receipt => counted(packs, receipt.quantity, receipt.unit))
+}
+
+// How much of a delivery its line's receipts have booked in under its id.
+spec fn booked_in(delivery: Delivery, own_receipts: [Receipt], packs: Packs) -> Int {
+  if delivery.id is none or delivery.id == "" { return 0 }
+  sum_of(own_receipts.filter(receipt => receipt.delivery == delivery.id), packs)
+}
+
+spec fn arrived_of(delivery: Delivery, unit: Unit, own_receipts: [Receipt], packs: Packs) -> Int {
+  min(booked_in(delivery, own_receipts, packs), counted(packs, delivery.quantity, unit))
+}
+
+spec fn rest_of(
+  delivery: Delivery,
+  unit: Unit,
+  own_receipts: [Receipt],
+  packs: Packs,
+  today: Date,
+) -> Promise {
+  listed = counted(packs, delivery.quantity, unit)
+  Promise {
+    units: as_units(listed - arrived_of(delivery, unit, own_receipts, packs)),
+    date: delivery.promised.map(date => time.days_between(today, date)),
+    expires: last_good_day(delivery.expires, today),
+  }
+}
+
+// What's booked in under a delivery's id counts as delivered, up to that delivery's quantity.
+pub spec fn counted_line(
+  line: Line,
+  own_receipts: [Receipt],
+  packs: Packs,
+  today: Date,
+) -> OrderLine {
+  arrived = line.deliveries.sum(each => arrived_of(each, line.unit, own_receipts, packs))
+  OrderLine {
+    order: line.order,
+    line: line.line,
+    ordered: counted(packs, line.ordered, line.unit),
+    delivered: as_units(counted(packs, line.delivered, line.unit) + arrived),
+    promises: line.deliveries.map(each => rest_of(each, line.unit, own_receipts, packs, today)),
+  }
+}
+
+// What's promised for `day` and keeps through `until`, less what's booked in under its id.
+pub spec fn at_most_due_on(
+  line: Line,
+  own_receipts: [Receipt],
+  packs: Packs,
+  today: Date,
+  day: Int,
+  until: Int,
+) -> Int {
+  line.deliveries.sum(delivery => {
+    is_for_day = delivery.promised is some(date) and time.days_between(today, date) == day
+    if is_for_day and until <= last_good_day(delivery.expires, today) {
+      max(
+        counted(packs, delivery.quantity, line.unit) - booked_in(delivery, own_receipts, packs),
+        0,
+      )
+    } else {
+      0
+    }
+  })
+}
+
+// The parts are what's left of the line, once its receipts have been taken off.
+pub spec fn is_rest_of_one_line(
+  line: Line,
+  parts: [Incoming],
+  own_receipts: [Receipt],
+  packs: Packs,
+  today: Date,
+) -> Bool {
+  order_line = counted_line(line, own_receipts, packs, today)
+  received = sum_of(own_receipts, packs)
+  parts.sum(part => part.units) == max(max(order_line.ordered, order_line.delivered) - received, 0)
+    and (every day: Size {
+      due_by(parts, day) == still_due_by(order_line, received, day)
+    })
+    and every day: Size {
+      every expires: Day {
+        due_on_and_good(parts, day, expires)
+            <= at_most_due_on(line, own_receipts, packs, today, day, expires)
+          and due_by_and_good(parts, day, expires)
+            <= surely_unreceived(order_line, received, day, expires)
+      }
+    }
+}
