@@ -43,6 +43,9 @@ pub fn Item.codes(self) -> List<Text> { [@code] + @old_codes }
 
 pub fn Item.packs(self) -> Packs { Packs { per_box: @per_box, per_case: @per_case } }
 
+pub fn Lot.label(self) -> Text { "lot {@id} of {@item}" }
+pub fn Use.label(self) -> Text { "usage {@id} of {@item}" }
+
 pub spec fn has_unique_codes(items: [Item]) -> Bool {
   every i, item in items {
     every j, other in items { i == j or item.code != other.code }

@@ -4,9 +4,11 @@ import ./calendar { Period, last_good_day }
 import ./catalog { Catalog, has_code, is_index_of }
 import ./demand { Usage }
 import ./forecast { Supply }
-import ./orders { Incoming, at_most_due_on, counted_line, is_rest_of_one_line, sum_of }
+import ./orders {
+  Incoming, at_most_due_by, at_most_due_on, exactly_due_by, is_rest_of_one_line, total_to_come,
+}
 import ./shelf { Batch, Day }
-import ./storeroom { Item, Lot, Receipt, Records }
+import ./storeroom { Item, Lot, Receipt, Records, Use }
 import ./supplier { Line }
 import ./units { BadRecord, Packs, counted }
 
@@ -20,104 +22,6 @@ pub data Inventory {
   unknown_codes: List<Text>,
   overpromised: List<(Text, Int)> = [],
 }
-
-// ## What the records mean
-
-spec fn is_substitute(item: Item, other: Item) -> Bool {
-  any code in item.substitutes { has_code(other, code) }
-}
-
-spec fn has_one_owner_at_most(items: [Item], code: Text) -> Bool {
-  every item in items {
-    every other in items {
-      if has_code(item, code) and has_code(other, code) { item.code == other.code }
-    }
-  }
-}
-
-spec fn packs_of(item: Item) -> Packs { Packs { per_box: item.per_box, per_case: item.per_case } }
-
-// All of a line's own receipts, and no others.
-spec fn receipts_for(line: Line, receipts: [Receipt]) -> [Receipt] {
-  receipts.filter(receipt => receipt.order == line.order and receipt.line == line.line)
-}
-
-spec fn received_on(line: Line, receipts: [Receipt], packs: Packs) -> Int {
-  sum_of(receipts_for(line, receipts), packs)
-}
-
-spec fn are_lots_of(item: Item, batches: [Batch], lots: [Lot], today: Date) -> Bool {
-  batches == lots.filter(lot => has_code(item, lot.item)).map(lot => Batch {
-    left: counted(packs_of(item), lot.quantity, lot.unit),
-    arrives: 0,
-    expires: last_good_day(lot.expires, today),
-  })
-}
-
-spec fn unreceived(line: Line, receipts: [Receipt], packs: Packs, today: Date) -> Int {
-  order_line = counted_line(line, receipts_for(line, receipts), packs, today)
-  max(max(order_line.ordered, order_line.delivered) - received_on(line, receipts, packs), 0)
-}
-
-spec fn due_on(line: Line, receipts: [Receipt], packs: Packs, today: Date, day: Int) -> Int {
-  order_line = counted_line(line, receipts_for(line, receipts), packs, today)
-  orders.still_due_by(order_line, received_on(line, receipts, packs), day)
-}
-
-spec fn unreceived_by(
-  line: Line,
-  receipts: [Receipt],
-  packs: Packs,
-  today: Date,
-  day: Int,
-  until: Int,
-) -> Int {
-  order_line = counted_line(line, receipts_for(line, receipts), packs, today)
-  orders.surely_unreceived(order_line, received_on(line, receipts, packs), day, until)
-}
-
-// The parts are what's left of the lines, once each has had its own receipts taken off.
-spec fn is_rest_of(
-  lines: [Line],
-  parts: [Incoming],
-  receipts: [Receipt],
-  packs: Packs,
-  today: Date,
-) -> Bool {
-  opaque
-
-  parts.sum(part => part.units) == lines.sum(line => unreceived(line, receipts, packs, today))
-    and (every day: Size {
-      orders.due_by(parts, day) == lines.sum(line => due_on(line, receipts, packs, today, day))
-    })
-    and every day: Size {
-      every expires: Day {
-        orders.due_on_and_good(parts, day, expires) <= lines.sum(
-          line => at_most_due_on(line, receipts_for(line, receipts), packs, today, day, expires)
-        )
-          and orders.due_by_and_good(parts, day, expires)
-            <= lines.sum(line => unreceived_by(line, receipts, packs, today, day, expires))
-      }
-    }
-}
-
-spec fn is_incoming_of(
-  item: Item,
-  parts: [Incoming],
-  lines: [Line],
-  receipts: [Receipt],
-  today: Date,
-) -> Bool {
-  is_rest_of(
-    lines.filter(line => has_code(item, line.item)),
-    parts,
-    receipts,
-    packs_of(item),
-    today,
-  )
-}
-
-// ## Joining them
 
 pub fn combine(records: Records, lines: [Line], period: Period) -> Inventory {
   proved require storeroom.has_unique_codes(records.items)
@@ -156,18 +60,7 @@ pub fn combine(records: Records, lines: [Line], period: Period) -> Inventory {
 
   items = records.items.sorted_by(item => item.code[..])
   var catalog = Catalog(items)
-
-  var usage = List.filled(items.size, Usage(period.weeks_back))
-  for used in records.usage {
-    at = catalog.find(used.item) else continue
-    usage[at].record(
-      period.day_of(used.date),
-      items[at].packs().singles(used.quantity, used.unit),
-    ) catch reason {
-      fail BadRecord { label: "usage {used.id} of {used.item}", reason }
-    }
-  }
-
+  usage = usage_by_item(items, edit catalog, records.usage, period)
   lots = lots_by_item(items, edit catalog, records.lots, period)
   incoming = incoming_by_item(items, edit catalog, lines, records.receipts, period)
   var supplies = List<Supply>()
@@ -207,6 +100,26 @@ pub fn combine(records: Records, lines: [Line], period: Period) -> Inventory {
   Inventory { supplies, unknown_codes: catalog.unknown_codes.keys().sorted(), overpromised }
 }
 
+fn usage_by_item(
+  items: [Item],
+  edit catalog: Catalog,
+  usage: [Use],
+  period: Period,
+) -> List<Usage> {
+  var by_item = List.filled(items.size, Usage(period.weeks_back))
+  for used in usage {
+    at = catalog.find(used.item) else continue
+    by_item[at].record(
+      period.day_of(used.date),
+      items[at].packs().singles(used.quantity, used.unit),
+    ) catch reason {
+      fail BadRecord { label: used.label(), reason }
+    }
+  }
+
+  by_item
+}
+
 fn lots_by_item(
   items: [Item],
   edit catalog: Catalog,
@@ -230,7 +143,7 @@ fn lots_by_item(
 
     at = catalog.find(lot.item) else continue
     left = items[at].packs().singles(lot.quantity, lot.unit) catch reason {
-      fail BadRecord { label: "lot {lot.id} of {lot.item}", reason }
+      fail BadRecord { label: lot.label(), reason }
     }
 
     by_item[at].push(Batch { left, expires: period.expiry_of(lot.expires) })

@@ -1,5 +1,4 @@
 import ./shelf { no_expiry }
-import ./storeroom { Use }
 import ./supplier { Delivery }
 
 fn march(day: Int) -> Date { Date.of(2027, 3, day) else panic("that's a date") }

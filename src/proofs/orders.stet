@@ -95,12 +95,12 @@ spec fn still_coming(promises: [Promise], surplus: Int, last: Int) -> Int {
   max(promised_by(promises, last) - max(promised_by(promises, -1), surplus), 0)
 }
 
-pub spec fn still_due_by(line: OrderLine, received: Int, last: Int) -> Int {
+spec fn still_due_by(line: OrderLine, received: Int, last: Int) -> Int {
   max(still_coming(line.promises, excess(line), last) - unrecorded(line, received), 0)
 }
 
 // How much of `promised_by_and_good` is yet to come, even if every unrecorded receipt was for it.
-pub spec fn surely_unreceived(line: OrderLine, received: Int, last: Int, until: Int) -> Int {
+spec fn surely_unreceived(line: OrderLine, received: Int, last: Int, until: Int) -> Int {
   max(promised_by_and_good(line.promises, last, until) - unrecorded(line, received), 0)
 }
 
@@ -111,7 +111,7 @@ spec fn keeps_its_dates(line: OrderLine, received: Int, until: Int) -> Bool {
 
 // ## A line as the servers send it
 
-pub spec fn sum_of(receipts: [Receipt], packs: Packs) -> Int {
+spec fn sum_of(receipts: [Receipt], packs: Packs) -> Int {
   receipts.sum(receipt => counted(packs, receipt.quantity, receipt.unit))
 }
 
@@ -141,12 +141,7 @@ spec fn rest_of(
 }
 
 // What's booked in under a delivery's id counts as delivered, up to that delivery's quantity.
-pub spec fn counted_line(
-  line: Line,
-  own_receipts: [Receipt],
-  packs: Packs,
-  today: Date,
-) -> OrderLine {
+spec fn counted_line(line: Line, own_receipts: [Receipt], packs: Packs, today: Date) -> OrderLine {
   arrived = line.deliveries.sum(each => arrived_of(each, line.unit, own_receipts, packs))
   OrderLine {
     order: line.order,
@@ -155,6 +150,25 @@ pub spec fn counted_line(
     delivered: as_units(counted(packs, line.delivered, line.unit) + arrived),
     promises: line.deliveries.map(each => rest_of(each, line.unit, own_receipts, packs, today)),
   }
+}
+
+// ## What's left of it, once its receipts have been taken off
+
+// All that's still to come, whether it's due or not.
+pub spec fn total_to_come(line: Line, own_receipts: [Receipt], packs: Packs, today: Date) -> Int {
+  order_line = counted_line(line, own_receipts, packs, today)
+  max(max(order_line.ordered, order_line.delivered) - sum_of(own_receipts, packs), 0)
+}
+
+// What the forecast counts on by `last`, however soon it expires.
+pub spec fn exactly_due_by(
+  line: Line,
+  own_receipts: [Receipt],
+  packs: Packs,
+  today: Date,
+  last: Int,
+) -> Int {
+  still_due_by(counted_line(line, own_receipts, packs, today), sum_of(own_receipts, packs), last)
 }
 
 // What's promised for `day` and keeps through `until`, less what's booked in under its id.
@@ -179,7 +193,21 @@ pub spec fn at_most_due_on(
   })
 }
 
-// The parts are what's left of the line, once its receipts have been taken off.
+// What's promised by `last` and keeps through `until`, less every receipt that could have been for
+// it.
+pub spec fn at_most_due_by(
+  line: Line,
+  own_receipts: [Receipt],
+  packs: Packs,
+  today: Date,
+  last: Int,
+  until: Int,
+) -> Int {
+  order_line = counted_line(line, own_receipts, packs, today)
+  surely_unreceived(order_line, sum_of(own_receipts, packs), last, until)
+}
+
+// The parts agree with those four.
 pub spec fn is_rest_of_one_line(
   line: Line,
   parts: [Incoming],
@@ -187,18 +215,16 @@ pub spec fn is_rest_of_one_line(
   packs: Packs,
   today: Date,
 ) -> Bool {
-  order_line = counted_line(line, own_receipts, packs, today)
-  received = sum_of(own_receipts, packs)
-  parts.sum(part => part.units) == max(max(order_line.ordered, order_line.delivered) - received, 0)
+  parts.sum(part => part.units) == total_to_come(line, own_receipts, packs, today)
     and (every day: Size {
-      due_by(parts, day) == still_due_by(order_line, received, day)
+      due_by(parts, day) == exactly_due_by(line, own_receipts, packs, today, day)
     })
     and every day: Size {
-      every expires: Day {
-        due_on_and_good(parts, day, expires)
-            <= at_most_due_on(line, own_receipts, packs, today, day, expires)
-          and due_by_and_good(parts, day, expires)
-            <= surely_unreceived(order_line, received, day, expires)
+      every until: Day {
+        due_on_and_good(parts, day, until)
+            <= at_most_due_on(line, own_receipts, packs, today, day, until)
+          and due_by_and_good(parts, day, until)
+            <= at_most_due_by(line, own_receipts, packs, today, day, until)
       }
     }
 }
