@@ -1,3 +1,5 @@
+import ./supplier { LineId }
+
 fn supply_of(stock: Units, take needs: List<Units>, take substitutes: List<Size> = []) -> Supply {
   Supply { code: "", needs, lots: [Batch { left: stock }], substitutes }
 }
@@ -7,10 +9,11 @@ fn short_days(supplies: [Supply]) -> Text {
 }
 
 test "a split delivery covers demand as its parts arrive, and an undated part never does" {
+  line = LineId { order: "PO-1", line: 1 }
   incoming: List<Incoming> = [
-    Incoming { order: "PO-1", line: 1, units: 10, status: :due(2) },
-    Incoming { order: "PO-1", line: 1, units: 5, status: :due(4) },
-    Incoming { order: "PO-1", line: 1, units: 99, status: :undated },
+    Incoming { line, units: 10, status: :due(2) },
+    Incoming { line, units: 5, status: :due(4) },
+    Incoming { line, units: 99, status: :undated },
   ]
   expect short_days([Supply { ..supply_of(12, [10, 10, 10, 10, 10]), incoming }])
     == "[[0, 8, 0, 10, 5]]"
@@ -61,8 +64,7 @@ fn Sample.supply(self) -> Supply {
     }
 
     supply.incoming.push(Incoming {
-      order: "",
-      line: 1,
+      line: LineId { order: "", line: 1 },
       units: batch.units,
       status,
       expires: batch.expires,

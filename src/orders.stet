@@ -4,7 +4,7 @@ import time { Date }
 import ./calendar { Period, last_good_day }
 import ./shelf { Batch, Day, no_expiry }
 import ./storeroom { Receipt }
-import ./supplier { Delivery, Line }
+import ./supplier { Delivery, Line, LineId }
 import ./units { BadRecord, CountError, Packs, Unit, Units, as_units, counted }
 
 part proofs/orders
@@ -14,8 +14,7 @@ pub data Promise { units: Units, date: Day?, expires: Day = no_expiry }
 
 // The supplier's view of a line. `promises` is for what it doesn't yet count as `delivered`.
 pub data OrderLine {
-  order: Text,
-  line: Int,
+  id: LineId,
   ordered: Units,
   delivered: Units = 0,
   promises: List<Promise> = [],
@@ -38,7 +37,7 @@ pub fn distance(status: Status) -> Int {
 }
 
 // A part of an order line that the storeroom hasn't received.
-pub data Incoming { order: Text, line: Int, units: Units, status: Status, expires: Day = no_expiry }
+pub data Incoming { line: LineId, units: Units, status: Status, expires: Day = no_expiry }
 
 // Returns the stock that the forecast may count on, if any.
 pub fn Incoming.batch(self) -> Batch? {
@@ -100,7 +99,7 @@ fn caught_up(line: Line, own_receipts: [Receipt], packs: Packs, period: Period) 
     })
   }
 
-  OrderLine { order: line.order, line: line.line, ordered, delivered, promises }
+  OrderLine { id: line.id(), ordered, delivered, promises }
 }
 
 // Adds up some of the line's receipts.
@@ -160,7 +159,7 @@ pub fn OrderLine.outstanding(self, received: Units) -> List<Incoming> {
     }
   }
 
-  claim every part in result { part.order == @order and part.line == @line }
+  claim every part in result { part.line == @id }
 
   // Nothing says which promise is stale when they add up to more than the order, or which one a
   // receipt fulfilled. Both are taken to be the earliest. But since that's a guess, the receipts
@@ -262,9 +261,7 @@ pub fn OrderLine.outstanding(self, received: Units) -> List<Incoming> {
 // Splits the units that have no date by when they'll expire, where the supplier has said.
 fn OrderLine.undated_parts(self, count: Units) -> List<Incoming> {
   claim result.sum(part => part.units) == count
-  claim every part in result {
-    part.status is :undated and part.order == @order and part.line == @line
-  }
+  claim every part in result { part.status is :undated and part.line == @id }
 
   var parts = List<Incoming>(), left: Int = count
   for promise in @promises {
@@ -292,5 +289,5 @@ fn OrderLine.add_part(
   expires: Day = no_expiry,
 ) {
   if count == 0 { return }
-  parts.push(Incoming { order: @order, line: @line, units: count, status, expires })
+  parts.push(Incoming { line: @id, units: count, status, expires })
 }

@@ -1,7 +1,9 @@
+const id = LineId { order: "PO-1", line: 1 }
+
 // Each promise is a number of units and a date.
 fn line_of(ordered: Units, delivered: Units, promises: [(Int, Int?)]) -> OrderLine {
   listed = promises.map(((count, date)) => Promise { units: count, date })
-  OrderLine { order: "PO-1", line: 1, ordered, delivered, promises: listed }
+  OrderLine { id, ordered, delivered, promises: listed }
 }
 
 fn to_come(line: OrderLine, received: Units) -> Text {
@@ -35,7 +37,7 @@ test "after an unrecorded receipt, a delivery only keeps as long as an earlier o
     Promise { units: 9, date: 14, expires: 28 },
     Promise { units: 10, date: 21, expires: 35 },
   ]
-  line = OrderLine { order: "PO-1", line: 1, ordered: 39, promises }
+  line = OrderLine { id, ordered: 39, promises }
   expect line.outstanding(0).map(part => part.expires) == [14, 21, 28, 35]
   expect line.outstanding(10).map(part => part.expires) == [14, 21, 21]
 }
@@ -75,7 +77,7 @@ test "whatever its date, a promise keeps its expiry" (
   })
 
   ordered = promises.sum(promise => promise.units) + unpromised
-  parts = OrderLine { order: "PO-1", line: 1, ordered, promises }.outstanding(0)
+  parts = OrderLine { id, ordered, promises }.outstanding(0)
   for day in -2..=2 {
     expect parts.sum(part => if part.expires == day { part.units } else { 0 })
       == promises.sum(promise => if promise.expires == day { promise.units } else { 0 })

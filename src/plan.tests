@@ -1,3 +1,4 @@
+import ./supplier { LineId }
 import ./units { Packs }
 
 fn supply_of(stock: Units, take needs: List<Units>, take incoming: List<Incoming> = []) -> Supply {
@@ -5,7 +6,7 @@ fn supply_of(stock: Units, take needs: List<Units>, take incoming: List<Incoming
 }
 
 fn part_of(count: Units, status: orders.Status, expires: Int = shelf.no_expiry) -> Incoming {
-  Incoming { order: "PO-1", line: 1, units: count, status, expires }
+  Incoming { line: LineId { order: "PO-1", line: 1 }, units: count, status, expires }
 }
 
 fn singles_by(needed_by: Size, count: Int) -> NewOrder {

@@ -53,7 +53,7 @@ fn cautions(inventory: Inventory, days: Int) -> Text {
     supply.has_demand() and supply.lead_days is some(lead) and lead >= days
   })
 
-  overpromised = inventory.overpromised.map(((order, line)) => "{order} line {line}")
+  overpromised = inventory.overpromised.map(line => "{line}")
   join_sections([
     code_list("No recent usage, so no demand was forecast", unused),
     code_list("Not among the storeroom's items, so left out", inventory.unknown_codes),
@@ -97,7 +97,7 @@ fn advice(worth_chasing: Incoming?, period: Period) -> Text {
     :undated => "with no promised date"
   }
 
-  "{part.order} line {part.line}: {part.units.with_commas()} {state}"
+  "{part.line}: {part.units.with_commas()} {state}"
 }
 
 fn loan_table(all: [Supply], outcomes: [Outcome], period: Period) -> Text {

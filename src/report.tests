@@ -1,5 +1,6 @@
 import time { Date }
 import ./shelf { Batch }
+import ./supplier { LineId }
 import ./units
 
 const period = Period {
@@ -8,12 +9,14 @@ const period = Period {
   weeks_ahead: 1,
 }
 
+fn line_of(order: Str, line: Int) -> LineId { LineId { order, line } }
+
 fn ten_a_day(code: Str, name: Str, stock: units.Units) -> Supply {
   Supply { code, name, needs: List.filled(7, 10), lots: [Batch { left: stock }] }
 }
 
 test "shortages and substitutes are listed, soonest first" {
-  delivery = Incoming { order: "PO-1", line: 2, units: 20, status: :due(3) }
+  delivery = Incoming { line: line_of("PO-1", 2), units: 20, status: :due(3) }
   all: List<Supply> = [
     Supply { ..ten_a_day("A", "Gauze", 25), substitutes: [2] },
     Supply { ..ten_a_day("B", "Tubing", 15), incoming: [delivery] },
@@ -62,7 +65,7 @@ test "each kind of order to chase is explained" {
     (orders.Status.maybe_received(1), "promised for 2027-03-02, but may have come already"),
     (orders.Status.undated, "with no promised date"),
   )
-  expect advice(Incoming { order: "PO-1", line: 2, units: 1200, status }, period)
+  expect advice(Incoming { line: line_of("PO-1", 2), units: 1200, status }, period)
     == "PO-1 line 2: 1,200 {words}"
 }
 
@@ -84,10 +87,10 @@ test "each lender has a row of its own" {
 
 test "an order that's about to expire, or is used up in the shortage, isn't the one to chase" {
   (larger, count) = each(
-    (Incoming { order: "PO-1", line: 1, units: 500, status: :overdue(-1), expires: 2 }, 40),
-    (Incoming { order: "PO-1", line: 1, units: 9, status: :due(5) }, 8),
+    (Incoming { line: line_of("PO-1", 1), units: 500, status: :overdue(-1), expires: 2 }, 40),
+    (Incoming { line: line_of("PO-1", 1), units: 9, status: :due(5) }, 8),
   )
-  useful = Incoming { order: "PO-2", line: 1, units: count, status: :undated }
+  useful = Incoming { line: line_of("PO-2", 1), units: count, status: :undated }
   gauze = Supply { ..ten_a_day("A", "Gauze", 20), incoming: [larger, useful] }
   expect make(Inventory { supplies: [gauze], unknown_codes: [] }, period).text
     .ends_with("PO-2 line 1: {count} with no promised date\n")
@@ -108,7 +111,7 @@ test "a new order is worded in its own unit" {
 }
 
 test "the plan comes last, and goes by date, then by supply, then as it was planned" {
-  late = Incoming { order: "PO-1", line: 2, units: 5, status: :overdue(-1) }
+  late = Incoming { line: line_of("PO-1", 2), units: 5, status: :overdue(-1) }
   all: List<Supply> = [
     Supply { ..ten_a_day("A", "Gauze", 50), substitutes: [3], lead_days: 2 },
     Supply { ..ten_a_day("B", "Tubing", 10), incoming: [late] },
@@ -140,7 +143,7 @@ fn SamplePart.on_line(self, line: Int) -> Incoming {
     some(day) => if day < 0 { :overdue(day) } else { :due(day) }
   }
 
-  Incoming { order: "PO", line, units: @units, status, expires: @expires }
+  Incoming { line: line_of("PO", line), units: @units, status, expires: @expires }
 }
 
 fn short_of(supply: Supply) -> List<units.Units> { forecast.play([supply], 7)[0].short }

@@ -1,3 +1,5 @@
+import ./supplier { LineId }
+
 test "a day that's covered ends a shortage, and a day with no need doesn't" {
   expect find([5, 5, 0, 5, 5, 5], [0, 2, 0, 5, 0, 1])
     == [Shortage { first: 1, last: 3, units: 7 }, Shortage { first: 5, last: 5, units: 1 }]
@@ -8,7 +10,7 @@ const shortage = Shortage { first: 3, last: 5, units: 50 }
 const missing: List<Units> = [0, 0, 0, 10, 20, 20, 0, 30]
 
 fn part(count: Units, status: orders.Status) -> Incoming {
-  Incoming { order: "PO-1", line: 1, units: count, status }
+  Incoming { line: LineId { order: "PO-1", line: 1 }, units: count, status }
 }
 
 fn chased(parts: [Incoming]) -> Incoming? {

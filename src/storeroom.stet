@@ -6,6 +6,7 @@ import time { Date }
 import web
 import ./calendar { LeadDays }
 import ./pages
+import ./supplier { LineId }
 import ./units { PackSize, Packs, Unit, Units }
 
 pub data Item is Json {
@@ -42,6 +43,8 @@ fn id_in(record: RawJson) -> Text? { json.try_decode<RecordKey>(record.text())?.
 pub fn Item.codes(self) -> List<Text> { [@code] + @old_codes }
 
 pub fn Item.packs(self) -> Packs { Packs { per_box: @per_box, per_case: @per_case } }
+
+pub fn Receipt.line_id(self) -> LineId { LineId { order: @order, line: @line } }
 
 pub fn Lot.label(self) -> Text { "lot {@id} of {@item}" }
 pub fn Use.label(self) -> Text { "usage {@id} of {@item}" }

@@ -26,18 +26,27 @@ pub data Line {
 
 pub Line is Json
 
-// This reads just what names a line.
-data LineKey is Json { order: Text, line: Int }
+// Which line of which order. These sort by order, and then by line number.
+pub data LineId is Json { order: Text, line: Int }
 
-fn name_in(line: RawJson) -> Text? {
-  key = try json.try_decode<LineKey>(line.text())
-  "{key.order} line {key.line}"
+LineId is Ordered
+
+pub LineId is Shown {
+  fn text(self) -> Text { "{@order} line {@line}" }
 }
+
+// An error would put all of `text` in quotes. This quotes just the order, and only if it isn't one
+// word.
+fn LineId.for_error(self) -> LogLine { "order {@order} line {@line}" }
+
+fn name_in(line: RawJson) -> Text? { json.try_decode<LineId>(line.text()).map(id => "{id}") }
 
 // An empty id is the same as none.
 pub fn Delivery.has_id(self) -> Bool { @id is some(id) and not id.is_empty() }
 
-pub fn Line.label(self) -> Text { "order {@order} line {@line} for {@item}" }
+pub fn Line.id(self) -> LineId { LineId { order: @order, line: @line } }
+
+pub fn Line.label(self) -> Text { "order {@id()} for {@item}" }
 
 pub fn Line.is_overpromised(self) -> Bool {
   not @deliveries.is_empty() and @deliveries.sum(each => each.quantity) > @ordered - @delivered
@@ -86,11 +95,11 @@ pub fn open_lines(api: web.Client) -> List<Line> {
     "/order-lines?status=open",
     "the order lines",
     name_in,
-    line => "order {line.order} line {line.line}",
+    line => "order {line.id()}",
   )
   for line in lines {
     if line.repeated_id() is some(id) {
-      fail error.other("delivery {id} is listed twice on order {line.order} line {line.line}")
+      fail error.other("delivery {id} is listed twice on {line.id().for_error()}")
     }
   }
 

@@ -9,18 +9,18 @@ import ./orders {
 }
 import ./shelf { Batch, Day }
 import ./storeroom { Item, Lot, Receipt, Records, Use }
-import ./supplier { Line }
+import ./supplier { Line, LineId }
 import ./units { BadRecord, Packs, counted }
 
 part proofs/supplies
 
 // `supplies` is in order of present code. `unknown_codes` were in some record, but no item has
-// them. `overpromised` has the order and line number of each of the supplies' lines that promises
+// them. `overpromised` has each of the supplies' lines that promises
 // more than was ordered.
 pub data Inventory {
   supplies: List<Supply>,
   unknown_codes: List<Text>,
-  overpromised: List<(Text, Int)> = [],
+  overpromised: List<LineId> = [],
 }
 
 pub fn combine(records: Records, lines: [Line], period: Period) -> Inventory {
@@ -95,7 +95,7 @@ pub fn combine(records: Records, lines: [Line], period: Period) -> Inventory {
 
   overpromised = lines
     .filter(line => catalog.positions.has(line.item) and line.is_overpromised())
-    .map(line => (copy line.order, line.line))
+    .map(line => line.id())
     .sorted()
   Inventory { supplies, unknown_codes: catalog.unknown_codes.keys().sorted(), overpromised }
 }
@@ -170,7 +170,7 @@ fn incoming_by_item(
     }
   }
 
-  receipts_by_line = receipts.group_by(receipt => (copy receipt.order, receipt.line))
+  receipts_by_line = receipts.group_by(receipt => receipt.line_id())
   var by_item = List.filled(items.size, List<Incoming>())
   for done, line in lines {
     invariant by_item.size == items.size and every at, item in items {
@@ -178,7 +178,7 @@ fn incoming_by_item(
     }
 
     at = catalog.find(line.item) else continue
-    own_receipts = receipts_by_line.get((copy line.order, line.line)) else []
+    own_receipts = receipts_by_line.get(line.id()) else []
     prove own_receipts == receipts_for(line, receipts)
     incoming = orders.still_to_come(line, own_receipts, items[at].packs(), period)
     spec own = lines[..done].filter(each => has_code(items[at], each.item))

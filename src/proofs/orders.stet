@@ -144,8 +144,7 @@ spec fn rest_of(
 spec fn counted_line(line: Line, own_receipts: [Receipt], packs: Packs, today: Date) -> OrderLine {
   arrived = line.deliveries.sum(each => arrived_of(each, line.unit, own_receipts, packs))
   OrderLine {
-    order: line.order,
-    line: line.line,
+    id: LineId { order: line.order, line: line.line },
     ordered: counted(packs, line.ordered, line.unit),
     delivered: as_units(counted(packs, line.delivered, line.unit) + arrived),
     promises: line.deliveries.map(each => rest_of(each, line.unit, own_receipts, packs, today)),
