@@ -1,7 +1,8 @@
 fn read_names(edit http: web.FakeHttp) -> List<Text> {
   api = with_retries(web.Client { site: web.site("https://store.example") })
   with Http = edit http {
-    read_all<Text>(api, "/names?kind=all", "the names", sent => sent.json(), name => name)
+    wording = Wording { list: "the names", record: "name" }
+    read_all<Text, Text>(api, "/names?kind=all", wording, name => name)
   }
 }
 

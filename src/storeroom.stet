@@ -1,11 +1,11 @@
 // The storeroom's server, which knows the supplies, their lots, their usage and what was received.
 import error
-import json { Json, RawJson }
+import json { Json }
 import tasks
 import time { Date }
 import web
 import ./calendar { LeadDays }
-import ./pages
+import ./pages { Wording }
 import ./supplier { LineId }
 import ./units { PackSize, Packs, Unit, Units }
 
@@ -33,12 +33,17 @@ pub data Receipt is Json {
 
 pub data Records { items: List<Item>, lots: List<Lot>, usage: List<Use>, receipts: List<Receipt> }
 
-// These read just what names a record.
-data ItemKey is Json { code: Text }
-data RecordKey is Json { id: Text }
+// An item is known by its code, and any other record by its id.
+data ItemId is Json { code: Text }
+data RecordId is Json { id: Text }
 
-fn code_in(item: RawJson) -> Text? { json.try_decode<ItemKey>(item.text())?.code }
-fn id_in(record: RawJson) -> Text? { json.try_decode<RecordKey>(record.text())?.id }
+ItemId is Shown {
+  fn text(self) -> Text { @code }
+}
+
+RecordId is Shown {
+  fn text(self) -> Text { @id }
+}
 
 pub fn Item.codes(self) -> List<Text> { [@code] + @old_codes }
 
@@ -60,12 +65,15 @@ pub fn configured() -> web.Client {
 }
 
 pub fn read_items(api: web.Client) -> List<Item> {
-  claim if succeeds { last pages.read_all<Item> returned sent and sent == result }
+  claim if succeeds {
+    last pages.read_all<Item, ItemId> returned sent and sent == result
+  }
 
   claim if succeeds { has_unique_codes(result) }
   claim if succeeds { pages.read_all never failed }
 
-  pages.read_all<Item>(api, "/items", "the items", code_in, item => "item {item.code}")
+  wording = Wording { list: "the items", record: "item" }
+  pages.read_all<Item, ItemId>(api, "/items", wording, item => ItemId { code: item.code })
 }
 
 // Reads what goes with `items`: the lots, the usage from `first` through `last`, and the receipts
@@ -87,31 +95,32 @@ pub fn read(
   // Each list is passed on as it was read.
   claim if succeeds { result.items == old items }
   claim if succeeds {
-    last pages.read_all<Use> returned sent and sent == result.usage
+    last pages.read_all<Use, RecordId> returned sent and sent == result.usage
   }
 
   claim if succeeds {
-    last pages.read_all<Lot> returned sent and sent == result.lots
+    last pages.read_all<Lot, RecordId> returned sent and sent == result.lots
   }
 
   claim if succeeds { last read_receipts returned sent and sent == result.receipts }
 
   claim if succeeds { pages.read_all never failed }
 
-  usage = pages.read_all<Use>(
-    api,
-    "/usage?from={first}&to={last}",
-    "the usage",
-    id_in,
-    used => "usage {used.id}",
-  )
+  usage = read_usage(api, first, last)
   lots = read_lots(api)
   receipts = read_receipts(api, orders)
   Records { items, lots, usage, receipts }
 }
 
+fn read_usage(api: web.Client, first: Date, last: Date) -> List<Use> {
+  path: Url = "/usage?from={first}&to={last}"
+  wording = Wording { list: "the usage", record: "usage" }
+  pages.read_all<Use, RecordId>(api, path, wording, used => RecordId { id: used.id })
+}
+
 fn read_lots(api: web.Client) -> List<Lot> {
-  pages.read_all<Lot>(api, "/lots", "the lots", id_in, lot => "lot {lot.id}")
+  wording = Wording { list: "the lots", record: "lot" }
+  pages.read_all<Lot, RecordId>(api, "/lots", wording, lot => RecordId { id: lot.id })
 }
 
 fn read_receipts(api: web.Client, orders: [Text]) -> List<Receipt> {
@@ -122,7 +131,7 @@ fn read_receipts(api: web.Client, orders: [Text]) -> List<Receipt> {
 fn receipts_on(api: web.Client, order: Str) -> List<Receipt> {
   // A receipt that's left out, or that matches no order, would leave its delivery incoming.
   claim if succeeds {
-    last pages.read_all<Receipt> returned sent and sent == result
+    last pages.read_all<Receipt, RecordId> returned sent and sent == result
   }
 
   claim if succeeds {
@@ -130,13 +139,9 @@ fn receipts_on(api: web.Client, order: Str) -> List<Receipt> {
   }
 
   path: Url = "/receipts?order={order}"
-  receipts = pages.read_all<Receipt>(
-    api,
-    path,
-    "the receipts for {order}",
-    id_in,
-    receipt => "receipt {receipt.id} for {order}",
-  )
+  wording = Wording { list: "the receipts", record: "receipt", scope: " for {order}" }
+  receipts =
+    pages.read_all<Receipt, RecordId>(api, path, wording, receipt => RecordId { id: receipt.id })
   for receipt in receipts {
     if receipt.order != order {
       fail error.other("receipt {receipt.id} was sent for {order}, but is for {receipt.order}")

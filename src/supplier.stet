@@ -1,9 +1,9 @@
 // The supplier's server, which lists the hospital's open order lines.
 import error
-import json { Json, RawJson }
+import json { Json }
 import time { Date }
 import web
-import ./pages
+import ./pages { Wording }
 import ./units { Unit, Units }
 
 pub data Delivery {
@@ -38,8 +38,6 @@ pub LineId is Shown {
 // An error would put all of `text` in quotes. This quotes just the order, and only if it isn't one
 // word.
 fn LineId.for_error(self) -> LogLine { "order {@order} line {@line}" }
-
-fn name_in(line: RawJson) -> Text? { json.try_decode<LineId>(line.text()).map(id => "{id}") }
 
 // An empty id is the same as none.
 pub fn Delivery.has_id(self) -> Bool { @id is some(id) and not id.is_empty() }
@@ -83,20 +81,17 @@ pub fn configured() -> web.Client {
 
 pub fn open_lines(api: web.Client) -> List<Line> {
   claim if succeeds { pages.read_all never failed }
-  claim if succeeds { last pages.read_all<Line> returned sent and sent == result }
+  claim if succeeds {
+    last pages.read_all<Line, LineId> returned sent and sent == result
+  }
 
   // A receipt would come off both of the deliveries that share an id.
   claim if succeeds {
     every line in result { has_distinct_ids(line.deliveries) }
   }
 
-  lines = pages.read_all<Line>(
-    api,
-    "/order-lines?status=open",
-    "the order lines",
-    name_in,
-    line => "order {line.id()}",
-  )
+  wording = Wording { list: "the order lines", record: "order" }
+  lines = pages.read_all<Line, LineId>(api, "/order-lines?status=open", wording, line => line.id())
   for line in lines {
     if line.repeated_id() is some(id) {
       fail error.other("delivery {id} is listed twice on {line.id().for_error()}")
