@@ -20,10 +20,6 @@ pub data Supply {
   lead_days: LeadDays? = none,
 }
 
-pub fn Supply.has_demand(self) -> Bool { @needs.any(need => need > 0) }
-
-pub fn Supply.is_out_of_stock(self) -> Bool { @lots.all(lot => lot.left == 0 or lot.expires < 0) }
-
 pub data Loan { day: Day, lender: Size, units: Units }
 
 // `short` has the demand that nothing covered on each day, and `loans` what substitutes covered.

@@ -2,6 +2,7 @@
 import printf
 import unicode
 import ./calendar { LeadDays, Period }
+import ./cautions { Caution }
 import ./forecast { Outcome, Supply }
 import ./orders { Incoming }
 import ./plan { NewOrder }
@@ -30,7 +31,7 @@ pub fn make(inventory: Inventory, period: Period, with_plan: Bool = false) -> Re
     "From {period.today} through {period.date_of(days - 1)}, {short_count.with_commas()} of {total} will run short.\n",
     shortage_table(inventory.supplies, outcomes, period),
     loan_table(inventory.supplies, outcomes, period),
-    cautions(inventory, days),
+    caution_lines(inventory, days),
     if with_plan { plan_table(inventory.supplies, outcomes, period) } else { "" },
   ]
   Report { text: join_sections(sections), has_shortage: short_count > 0 }
@@ -38,30 +39,6 @@ pub fn make(inventory: Inventory, period: Period, with_plan: Bool = false) -> Re
 
 fn join_sections(sections: [Text]) -> Text {
   sections.filter(section => not section.is_empty()).join("\n")
-}
-
-// Names what the forecast left out, or may have got wrong.
-fn cautions(inventory: Inventory, days: Int) -> Text {
-  all = inventory.supplies
-  unused = codes_where(all, supply => not supply.has_demand())
-  with_gaps = codes_where(all, supply => supply.has_weeks_left_out)
-  awaited = codes_where(all, supply => {
-    not supply.has_demand() and supply.is_out_of_stock() and not supply.incoming.is_empty()
-  })
-
-  slow = codes_where(all, supply => {
-    supply.has_demand() and supply.lead_days is some(lead) and lead >= days
-  })
-
-  overpromised = inventory.overpromised.map(line => "{line}")
-  join_sections([
-    code_list("No recent usage, so no demand was forecast", unused),
-    code_list("Not among the storeroom's items, so left out", inventory.unknown_codes),
-    code_list("Averaged without its unused weeks", with_gaps),
-    code_list("Out of stock and on order, with no recent usage", awaited),
-    code_list("Lead time reaches past the forecast, so try more --weeks", slow),
-    code_list("Promised more than was ordered, so check the dates", overpromised),
-  ])
 }
 
 fn shortage_table(all: [Supply], outcomes: [Outcome], period: Period) -> Text {
@@ -116,6 +93,26 @@ fn loan_table(all: [Supply], outcomes: [Outcome], period: Period) -> Text {
 
   headings: List<Text> = ["Substitute from", "Through", "Supply", "Items", "Covered by"]
   dated_table(headings, rows, [:left, :left, :left, :right])
+}
+
+table heading(caution: Caution) -> Str {
+  :no_usage                  => "No recent usage, so no demand was forecast"
+  :unknown_code              => "Not among the storeroom's items, so left out"
+  :weeks_left_out            => "Averaged without its unused weeks"
+  :out_of_stock_and_on_order => "Out of stock and on order, with no recent usage"
+  :long_lead_time            => "Lead time reaches past the forecast, so try more --weeks"
+  :overpromised              => "Promised more than was ordered, so check the dates"
+}
+
+fn caution_lines(inventory: Inventory, days: Int) -> Text {
+  var lines = List<Text>()
+  for caution in Caution.all {
+    names = caution.names(inventory, days)
+    if names.is_empty() { continue }
+    lines.push("{heading(caution)}: {printf.replace_control_chars(names.join(", "))}\n")
+  }
+
+  join_sections(lines)
 }
 
 fn plan_table(all: [Supply], outcomes: [Outcome], period: Period) -> Text {
@@ -178,15 +175,3 @@ fn dated_table(
 }
 
 fn title(supply: Supply) -> Text { "{supply.code} {supply.name}" }
-
-fn codes_where(all: [Supply], is_named: fn(Supply) -> Bool) -> List<Text> {
-  all.filter(is_named).map(supply => copy supply.code)
-}
-
-fn code_list(heading: Str, codes: [Text]) -> Text {
-  if codes.is_empty() {
-    ""
-  } else {
-    "{heading}: {printf.replace_control_chars(codes.join(", "))}\n"
-  }
-}

@@ -46,10 +46,6 @@ pub fn Line.id(self) -> LineId { LineId { order: @order, line: @line } }
 
 pub fn Line.label(self) -> Text { "order {@id()} for {@item}" }
 
-pub fn Line.is_overpromised(self) -> Bool {
-  not @deliveries.is_empty() and @deliveries.sum(each => each.quantity) > @ordered - @delivered
-}
-
 // Returns an id that two of the line's deliveries share, if there is one.
 fn Line.repeated_id(self) -> Text? {
   claim (result is none) == has_distinct_ids(@deliveries)

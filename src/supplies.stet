@@ -10,18 +10,21 @@ import ./orders {
 import ./shelf { Batch, Day }
 import ./storeroom { Item, Lot, Receipt, Records, Use }
 import ./supplier { Line, LineId }
-import ./units { BadRecord, Packs, counted }
+import ./units { BadRecord, Packs, Units, counted }
 
 part proofs/supplies
 
-// `supplies` is in order of present code. `unknown_codes` were in some record, but no item has
-// them. `overpromised` has each of the supplies' lines that promises
-// more than was ordered.
+// `supplies` is in order of present code, and `lines` has their order lines. `unknown_codes` were
+// in some record, but no item has them.
 pub data Inventory {
   supplies: List<Supply>,
   unknown_codes: List<Text>,
-  overpromised: List<LineId> = [],
+  lines: List<LineTotals> = [],
 }
+
+// The supplier's own figures, in the line's unit. `listed` is the sum of its deliveries, if it has
+// any.
+pub data LineTotals { id: LineId, ordered: Units, delivered: Units, listed: Int? }
 
 pub fn combine(records: Records, lines: [Line], period: Period) -> Inventory {
   proved require storeroom.has_unique_codes(records.items)
@@ -63,6 +66,7 @@ pub fn combine(records: Records, lines: [Line], period: Period) -> Inventory {
   usage = usage_by_item(items, edit catalog, records.usage, period)
   lots = lots_by_item(items, edit catalog, records.lots, period)
   incoming = incoming_by_item(items, edit catalog, lines, records.receipts, period)
+  totals = line_totals(edit catalog, lines)
   var supplies = List<Supply>()
   for at, item in items {
     invariant is_index_of(items, catalog.positions, catalog.shared_codes) and supplies.size == at
@@ -93,11 +97,7 @@ pub fn combine(records: Records, lines: [Line], period: Period) -> Inventory {
     })
   }
 
-  overpromised = lines
-    .filter(line => catalog.positions.has(line.item) and line.is_overpromised())
-    .map(line => line.id())
-    .sorted()
-  Inventory { supplies, unknown_codes: catalog.unknown_codes.keys().sorted(), overpromised }
+  Inventory { supplies, unknown_codes: catalog.unknown_codes.keys().sorted(), lines: totals }
 }
 
 fn usage_by_item(
@@ -187,4 +187,21 @@ fn incoming_by_item(
   }
 
   by_item
+}
+
+fn line_totals(edit catalog: Catalog, lines: [Line]) -> List<LineTotals> {
+  var totals = List<LineTotals>()
+  for line in lines {
+    if catalog.find(line.item) is none { continue }
+    sum = line.deliveries.sum(delivery => delivery.quantity)
+    listed = if line.deliveries.is_empty() { none } else { some(sum) }
+    totals.push(LineTotals {
+      id: line.id(),
+      ordered: line.ordered,
+      delivered: line.delivered,
+      listed,
+    })
+  }
+
+  totals
 }
