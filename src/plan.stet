@@ -1,4 +1,5 @@
 // Works out what to chase and what to order, so that a supply's own stock meets all of its needs.
+import ./calendar { LeadDays }
 import ./forecast { Supply, stock_of }
 import ./orders { Incoming }
 import ./shelf { Batch, Day, Shelf, after_draw, on_hand, shortfalls }
@@ -11,6 +12,11 @@ pub data Chase { needed_by: Size, part: Size }
 
 // `count` is in `unit`, which holds `pack_size` single items.
 pub data NewOrder { needed_by: Size, count: Int, unit: Unit, pack_size: PackSize }
+
+// This is none if that day has passed.
+pub fn NewOrder.last_day_to_place(self, lead_days: LeadDays) -> Size? {
+  Size.of(@needed_by - lead_days)
+}
 
 pub data Plan { chases: List<Chase>, order: NewOrder? }
 

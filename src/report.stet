@@ -53,7 +53,10 @@ fn shortage_table(all: [Supply], outcomes: [Outcome], period: Period) -> Text {
         if earlier_count == 0 { "{shortage.first}" } else { "again" },
         title(supply),
         shortage.units.with_commas(),
-        advice(to_chase[earlier_count].map(part => supply.incoming[part]), period),
+        match to_chase[earlier_count] {
+          some(part) => describe_part(supply.incoming[part], period)
+          none => "none would help, so order more"
+        },
       ])
     }
   }
@@ -64,8 +67,7 @@ fn shortage_table(all: [Supply], outcomes: [Outcome], period: Period) -> Text {
   dated_table(headings, rows, [:left, :left, :right, :left, :right])
 }
 
-fn advice(worth_chasing: Incoming?, period: Period) -> Text {
-  part = worth_chasing else return "none would help, so order more"
+fn describe_part(part: Incoming, period: Period) -> Text {
   state: Text = match part.status {
     :not_booked_in => "said to be delivered, but not booked in"
     :overdue(day) => "overdue since {period.date_of(day)}"
@@ -137,17 +139,17 @@ fn actions(supply: Supply, period: Period) -> List<(Size, Text)> {
   planned = plan.make(supply)
   var to_do = List<(Size, Text)>()
   for chase in planned.chases {
-    to_do.push((chase.needed_by, "Chase {advice(supply.incoming[chase.part], period)}"))
+    to_do.push((chase.needed_by, "Chase {describe_part(supply.incoming[chase.part], period)}"))
   }
 
   if planned.order is some(order) {
-    to_do.push((order.needed_by, order_advice(order, supply.lead_days, period)))
+    to_do.push((order.needed_by, describe_new_order(order, supply.lead_days, period)))
   }
 
   to_do
 }
 
-fn order_advice(order: NewOrder, lead_days: LeadDays?, period: Period) -> Text {
+fn describe_new_order(order: NewOrder, lead_days: LeadDays?, period: Period) -> Text {
   items = (order.count * order.pack_size).with_noun("item")
   amount: Text = match order.unit {
     :each => items
@@ -155,10 +157,10 @@ fn order_advice(order: NewOrder, lead_days: LeadDays?, period: Period) -> Text {
     :case => "{order.count.with_noun("case")} ({items})"
   }
 
-  match lead_days {
-    none => "Order {amount}"
-    some(days) if days > order.needed_by => "Order {amount} today, as a rush"
-    some(days) => "Order {amount} by {period.date_of(order.needed_by - days)}"
+  days = lead_days else return "Order {amount}"
+  match order.last_day_to_place(days) {
+    some(day) => "Order {amount} by {period.date_of(day)}"
+    none => "Order {amount} today, as a rush"
   }
 }
 

@@ -65,7 +65,7 @@ test "each kind of order to chase is explained" {
     (orders.Status.maybe_received(1), "promised for 2027-03-02, but may have come already"),
     (orders.Status.undated, "with no promised date"),
   )
-  expect advice(Incoming { line: line_of("PO-1", 2), units: 1200, status }, period)
+  expect describe_part(Incoming { line: line_of("PO-1", 2), units: 1200, status }, period)
     == "PO-1 line 2: 1,200 {words}"
 }
 
@@ -105,9 +105,9 @@ test "a new order is worded in its own unit" {
     (1200, units.Unit.case, 1000, "1,200 cases (1,200,000 items)"),
   )
   order = NewOrder { needed_by: 3, count, unit, pack_size }
-  expect order_advice(order, none, period) == "Order {words}"
-  expect order_advice(order, 0, period) == "Order {words} by 2027-03-04"
-  expect order_advice(order, 365, period) == "Order {words} today, as a rush"
+  expect describe_new_order(order, none, period) == "Order {words}"
+  expect describe_new_order(order, 0, period) == "Order {words} by 2027-03-04"
+  expect describe_new_order(order, 365, period) == "Order {words} today, as a rush"
 }
 
 test "the plan comes last, and goes by date, then by supply, then as it was planned" {
