@@ -143,7 +143,9 @@ pub fn OrderLine.outstanding(self, received: Units) -> List<Incoming> {
 
   // Exactly this much is overdue, and this much due by each day.
   claim overdue(result) == max(promised_by(@promises, -1) - stale, 0)
-  claim every day: Size { due_by(result, day) == still_due_by(self, received, day) }
+  claim every day: Day {
+    if day >= 0 { due_by(result, day) == still_due_by(self, received, day) }
+  }
 
   claim not_booked_in(result) == max(@delivered - received, 0)
 
@@ -161,101 +163,93 @@ pub fn OrderLine.outstanding(self, received: Units) -> List<Incoming> {
 
   claim every part in result { part.line == @id }
 
-  // Nothing says which promise is stale when they add up to more than the order, or which one a
-  // receipt fulfilled. Both are taken to be the earliest. But since that's a guess, the receipts
-  // also put as many of the coming units in doubt, and the rest may be the ones that expire sooner.
-  unrecorded_units = max(received - @delivered, 0)
-  var to_drop = max(@delivered + @promises.sum(promise => promise.units) - @ordered, 0)
-  var to_match = unrecorded_units, to_doubt = unrecorded_units
-  var good_until = no_expiry  // Enough earlier units keep this long to explain all the receipts.
-  var unplaced = max(@ordered - max(@delivered, received), 0)
-  var parts = List<Incoming>()
+  var parts = List<Incoming>(), matching = Matching(self, received)
   @add_part(edit parts, max(@delivered - received, 0), :not_booked_in)
 
   by_date = @promises.sorted_by(promise => promise.date else Int.max_value())
-  spec all_to_drop = to_drop
-  spec all_to_place = unplaced
-  spec ever = Int.max_value()
   proof permutation_sum(by_date, @promises, promise => promise.units)
   for at, promise in by_date {
-    invariant promised_by(by_date[..at], ever) <= by_date[..at].sum(each => each.units)
-    invariant to_drop == max(all_to_drop - promised_by(by_date[..at], ever), 0)
-    invariant to_match + to_drop == max(stale - promised_by(by_date[..at], ever), 0)
-    invariant 0 <= to_match <= to_doubt <= unrecorded_units
-    invariant unrecorded_units - to_doubt
-      == min(still_coming(by_date[..at], all_to_drop, ever), unrecorded_units)
-    invariant all_to_place - unplaced == max(promised_by(by_date[..at], ever) - stale, 0)
-    invariant parts.sum(part => part.units)
-      == max(@delivered - received, 0) + all_to_place - unplaced
-    invariant parts.sum(part => units_due(part)) <= all_to_place - unplaced
-    invariant overdue(parts) == max(promised_by(by_date[..at], -1) - stale, 0)
-    invariant every last: Size {
-      due_by(parts, last)
-        == max(still_coming(by_date[..at], all_to_drop, last) - unrecorded_units, 0)
-    }
-
-    // What keeps as long as `good_until` covers the units that have been put in doubt so far.
-    invariant every until: Day {
-      if until <= good_until {
-        promised_by_and_good(by_date[..at], ever, until) >= unrecorded_units - to_doubt
-      } else {
-        not keeps_its_dates(self, received, until)
-      }
-    }
-
-    invariant every last: Size {
-      every until: Day {
-        due_by_and_good(parts, last, until)
-          <= max(promised_by_and_good(by_date[..at], last, until) - unrecorded_units, 0)
-      }
-    }
-
-    invariant every last: Size {
-      every until: Day {
-        promised = promised_on_and_good(by_date[..at], last, until)
-        due_on_and_good(parts, last, until) <= promised
-          and if keeps_its_dates(self, received, until) {
-            due_on_and_good(parts, last, until) >= promised - (stale - to_drop - to_doubt)
-          }
-      }
+    invariant has_counted(matching, self, received, by_date[..at])
+    invariant add_up(parts, self, received, by_date[..at])
+    invariant are_due_in_time(parts, self, received, by_date[..at])
+    invariant is_good_until(matching, self, received, by_date[..at])
+    invariant are_surely_unreceived(parts, matching, by_date[..at])
+    invariant keep_as_promised(parts, matching, self, received, by_date[..at])
+    invariant every part in parts {
+      is_as_promised(part, @promises) and has_its_expiry(part, @promises)
     }
 
     day = promise.date else continue
-    prove every last: Day {
-      if day <= last {
-        promised_by(by_date[..at], last) == promised_by(by_date[..at], ever)
-      }
-    }
-
-    prove every last: Day {
-      every until: Day {
-        if day <= last {
-          promised_by_and_good(by_date[..at], last, until)
-            == promised_by_and_good(by_date[..at], ever, until)
-        }
-      }
-    }
-
-    standing = promise.units - take_up_to(edit to_drop, promise.units)
-    matched = take_up_to(edit to_match, standing)
-    unplaced -= standing - matched
+    proof none_is_later(by_date[..at], day)
     if day < 0 {
-      @add_part(edit parts, standing - matched, :overdue(day), promise.expires)
-      continue
-    }
-
-    doubted = take_up_to(edit to_doubt, standing)
-    @add_part(edit parts, doubted - matched, :maybe_received(day), promise.expires)
-    @add_part(edit parts, standing - doubted, :due(day), min(promise.expires, good_until))
-    if doubted > 0 {
-      good_until = min(good_until, promise.expires)
-    } else if standing >= unrecorded_units {
-      good_until = max(good_until, promise.expires)
+      @add_part(edit parts, matching.rest_of_overdue(promise), :overdue(day), promise.expires)
+    } else {
+      rest = matching.rest_of_coming(promise)
+      @add_part(edit parts, rest.in_doubt, :maybe_received(day), promise.expires)
+      @add_part(edit parts, rest.due, :due(day), rest.good_until)
     }
   }
 
   prove every last: Day { promised_by(by_date, last) == promised_by(@promises, last) }
-  parts + @undated_parts(unplaced)
+  to_come = max(max(@ordered, @delivered) - received, 0)
+  parts + @undated_parts(to_come - parts.sum(part => part.units))
+}
+
+// What has yet to come off a line's dated promises, which are gone through from the earliest.
+//
+// Nothing says which promises the unrecorded receipts were for, so two guesses are followed at
+// once. Either they came late, for the earliest promises of all, or they came early, for the
+// earliest that aren't overdue. A unit is only counted on if neither guess takes it.
+data Matching {
+  unrecorded: Int,     // booked in beyond what the supplier calls delivered
+  excess_left: Int,    // promised beyond the order
+  left_if_late: Int,   // the unrecorded units that the first guess hasn't placed
+  left_if_early: Int,  // the same for the second
+
+  // The receipts may really have been for a later delivery. As many earlier units would then come
+  // in its place, and they keep through this day, so nothing is counted on for longer.
+  good_until: Day = no_expiry,
+}
+
+fn Matching.new(line: OrderLine, received: Units) -> Matching {
+  count = max(received - line.delivered, 0)
+  promised = line.promises.sum(promise => promise.units)
+  Matching {
+    unrecorded: count,
+    excess_left: max(line.delivered + promised - line.ordered, 0),
+    left_if_late: count,
+    left_if_early: count,
+  }
+}
+
+// When the promises add up to more than the order, the earliest are taken to be the stale ones.
+fn Matching.less_excess(edit self, promise: Promise) -> Int {
+  promise.units - take_up_to(edit @excess_left, promise.units)
+}
+
+fn Matching.rest_of_overdue(edit self, promise: Promise) -> Int {
+  standing = @less_excess(promise)
+  standing - take_up_to(edit @left_if_late, standing)
+}
+
+// `in_doubt` have come only if the receipts were early. `due` are counted on through `good_until`.
+data Rest { in_doubt: Int, due: Int, good_until: Day }
+
+fn Matching.rest_of_coming(edit self, promise: Promise) -> Rest {
+  standing = @less_excess(promise)
+  came_if_late = take_up_to(edit @left_if_late, standing)
+  came_if_early = take_up_to(edit @left_if_early, standing)
+  good_until = min(promise.expires, @good_until)
+
+  if came_if_early > 0 {
+    @good_until = good_until
+  } else if standing >= @unrecorded {
+    // This delivery is large enough to stand in for all the receipts, and isn't counted on past the
+    // old limit. So from then until it expires it's spare, and the later ones may keep that long.
+    @good_until = max(@good_until, promise.expires)
+  }
+
+  Rest { in_doubt: came_if_early - came_if_late, due: standing - came_if_early, good_until }
 }
 
 // Splits the units that have no date by when they'll expire, where the supplier has said.

@@ -109,6 +109,105 @@ spec fn keeps_its_dates(line: OrderLine, received: Int, until: Int) -> Bool {
   received <= line.delivered or every promise in line.promises { until <= promise.expires }
 }
 
+// ## What holds once `outstanding` has gone through the promises in `done`
+
+const ever: Day = Int.max_value()
+
+// Each count has gone down by what those promises could take.
+spec fn has_counted(matching: Matching, line: OrderLine, received: Int, done: [Promise]) -> Bool {
+  (surplus, unexplained) = (excess(line), unrecorded(line, received))
+  promised_by(done, ever) <= done.sum(promise => promise.units)
+    and matching.unrecorded == unexplained
+    and matching.excess_left == max(surplus - promised_by(done, ever), 0)
+    and matching.left_if_late + matching.excess_left
+      == max(surplus + unexplained - promised_by(done, ever), 0)
+    and 0 <= matching.left_if_late <= matching.left_if_early <= unexplained
+    and unexplained - matching.left_if_early == min(still_coming(done, surplus, ever), unexplained)
+}
+
+// The parts have what's left of those promises, and what isn't booked in.
+spec fn add_up(parts: [Incoming], line: OrderLine, received: Int, done: [Promise]) -> Bool {
+  stale = excess(line) + unrecorded(line, received)
+  dated = max(promised_by(done, ever) - stale, 0)
+  parts.sum(part => part.units) == max(line.delivered - received, 0) + dated
+    and parts.sum(part => units_due(part)) <= dated
+    and not_booked_in(parts) == max(line.delivered - received, 0)
+    and overdue(parts) == max(promised_by(done, -1) - stale, 0)
+}
+
+spec fn are_due_in_time(
+  parts: [Incoming],
+  line: OrderLine,
+  received: Int,
+  done: [Promise],
+) -> Bool {
+  every last: Day {
+    if last >= 0 {
+      due_by(parts, last)
+        == max(still_coming(done, excess(line), last) - unrecorded(line, received), 0)
+    }
+  }
+}
+
+// What keeps as long as `good_until` covers the units that have been put in doubt so far.
+spec fn is_good_until(matching: Matching, line: OrderLine, received: Int, done: [Promise]) -> Bool {
+  every until: Day {
+    if until <= matching.good_until {
+      promised_by_and_good(done, ever, until) >= matching.unrecorded - matching.left_if_early
+    } else {
+      not keeps_its_dates(line, received, until)
+    }
+  }
+}
+
+spec fn are_surely_unreceived(parts: [Incoming], matching: Matching, done: [Promise]) -> Bool {
+  every last: Size {
+    every until: Day {
+      due_by_and_good(parts, last, until)
+        <= max(promised_by_and_good(done, last, until) - matching.unrecorded, 0)
+    }
+  }
+}
+
+// The parts keep no longer than promised, and no shorter unless there's a reason.
+spec fn keep_as_promised(
+  parts: [Incoming],
+  matching: Matching,
+  line: OrderLine,
+  received: Int,
+  done: [Promise],
+) -> Bool {
+  taken_off = excess(line) - matching.excess_left + matching.unrecorded - matching.left_if_early
+  every day: Size {
+    every until: Day {
+      promised = promised_on_and_good(done, day, until)
+      due_on_and_good(parts, day, until) <= promised
+        and if keeps_its_dates(line, received, until) {
+          due_on_and_good(parts, day, until) >= promised - taken_off
+        }
+    }
+  }
+}
+
+// If the promises are all for `day` or sooner, a later cutoff leaves none of them out.
+proof fn none_is_later(done: [Promise], day: Day) {
+  require every promise in done {
+    if promise.date is some(date) { date <= day }
+  }
+
+  claim every last: Day {
+    if day <= last { promised_by(done, last) == promised_by(done, ever) }
+  }
+
+  claim every last: Day {
+    every until: Day {
+      if day <= last {
+        promised_by_and_good(done, last, until) == promised_by_and_good(done, ever, until)
+      }
+    }
+  }
+}
+
 // ## A line as the servers send it
 
 spec fn sum_of(receipts: [Receipt], packs: Packs) -> Int {
