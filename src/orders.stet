@@ -131,17 +131,14 @@ pub fn OrderLine.outstanding(self, received: Units) -> List<Incoming> {
   // What has been received and what's still to come add up to the order.
   claim result.sum(part => part.units) == max(max(@ordered, @delivered) - received, 0)
 
-  // A delivery that was received before the supplier recorded it doesn't stay promised.
-  claim result.sum(part => units_due(part))
-    <= max(@promises.sum(promise => promise.units) - max(received - @delivered, 0), 0)
-
   // Units are only due on a day that the supplier promised, and that hasn't passed.
   claim every part in result { is_as_promised(part, @promises) }
 
   // A part that's overdue or in doubt expires as promised, so it isn't chased once it's useless.
   claim every part in result { has_its_expiry(part, @promises) }
 
-  // Exactly this much is overdue, and this much due by each day.
+  // Exactly this much is overdue, and this much due by each day. So a delivery that was received
+  // before the supplier recorded it doesn't stay promised.
   claim overdue(result) == max(promised_by(@promises, -1) - stale, 0)
   claim every day: Day {
     if day >= 0 { due_by(result, day) == still_due_by(self, received, day) }

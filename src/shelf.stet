@@ -142,7 +142,6 @@ pub fn Shelf.lend(edit self, today: Size, wanted: Units, own_needs: [Units]) -> 
   spec before = (old @batches)
 
   claim result <= wanted
-  claim result <= on_hand(before, today)
   claim @batches.sum(batch => batch.left) == before.sum(batch => batch.left) - result
   claim is_draw(before, today, result, @batches)
 

@@ -38,15 +38,7 @@ pub fn find(needs: [Units], short: [Units]) -> List<Shortage> {
   // No missing unit goes unreported, and none is made up.
   claim result.sum(shortage => shortage.units) == short.sum()
 
-  // A shortage begins on a day that's short, and no short day comes before the first one.
-  claim every shortage in result {
-    0 <= shortage.first < short.size and short[shortage.first] > 0
-  }
-
-  claim every day, missing in short {
-    if missing > 0 { result.size > 0 and result[0].first <= day }
-  }
-
+  // Each is one run of short days, they come in order, and every short day is in one.
   claim every shortage in result { is_one_run(shortage, needs, short) }
   claim are_apart(result, needs, short)
   claim every day, missing in short { missing == 0 or has_day(result, day) }

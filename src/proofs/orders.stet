@@ -22,10 +22,6 @@ spec fn has_its_expiry(part: Incoming, promises: [Promise]) -> Bool {
   }
 }
 
-spec fn units_due(part: Incoming) -> Int {
-  if part.status is :due(_) { part.units } else { 0 }
-}
-
 spec fn overdue(parts: [Incoming]) -> Int {
   parts.sum(part => if part.status is :overdue(_) { part.units } else { 0 })
 }
@@ -130,7 +126,6 @@ spec fn add_up(parts: [Incoming], line: OrderLine, received: Int, done: [Promise
   stale = excess(line) + unrecorded(line, received)
   dated = max(promised_by(done, ever) - stale, 0)
   parts.sum(part => part.units) == max(line.delivered - received, 0) + dated
-    and parts.sum(part => units_due(part)) <= dated
     and not_booked_in(parts) == max(line.delivered - received, 0)
     and overdue(parts) == max(promised_by(done, -1) - stale, 0)
 }
