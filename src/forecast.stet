@@ -40,20 +40,20 @@ pub spec fn stock_of(supply: Supply) -> [Batch] {
 // What the supply would lack on each day if nothing were ever lent or borrowed.
 pub spec fn lacks_alone(supply: Supply) -> [Int] { shortfalls(stock_of(supply), supply.needs, 0) }
 
-pub spec fn borrowed(outcome: Outcome, day: Int) -> Int {
+spec fn borrowed(outcome: Outcome, day: Int) -> Int {
   outcome.loans.sum(loan => if loan.day == day { loan.units } else { 0 })
 }
 
-pub spec fn lent_to(outcome: Outcome, lender: Int, day: Int) -> Int {
+spec fn lent_to(outcome: Outcome, lender: Int, day: Int) -> Int {
   outcome.loans.sum(loan => if loan.day == day and loan.lender == lender { loan.units } else { 0 })
 }
 
-pub spec fn lent(outcomes: [Outcome], lender: Int, day: Int) -> Int {
+spec fn lent(outcomes: [Outcome], lender: Int, day: Int) -> Int {
   outcomes.sum(outcome => lent_to(outcome, lender, day))
 }
 
 // What the outcomes say that a supply's stock covered on a day, for itself and for others.
-pub spec fn used(supplies: [Supply], outcomes: [Outcome], at: Int, day: Int) -> Int {
+spec fn used(supplies: [Supply], outcomes: [Outcome], at: Int, day: Int) -> Int {
   supply = supplies.get(at) else return 0
   outcome = outcomes.get(at) else return 0
   own = (supply.needs.get(day) else 0) - (outcome.short.get(day) else 0) - borrowed(outcome, day)
@@ -61,7 +61,7 @@ pub spec fn used(supplies: [Supply], outcomes: [Outcome], at: Int, day: Int) -> 
 }
 
 // A supply's stock on the morning of `day`, if all that it covered was drawn earliest expiry first.
-pub spec fn stock_on(supplies: [Supply], outcomes: [Outcome], at: Int, day: Int) -> [Batch] {
+spec fn stock_on(supplies: [Supply], outcomes: [Outcome], at: Int, day: Int) -> [Batch] {
   decreases day
 
   supply = supplies.get(at) else return []
@@ -72,7 +72,7 @@ pub spec fn stock_on(supplies: [Supply], outcomes: [Outcome], at: Int, day: Int)
 
 // What a supply's own stock can't cover is either borrowed or short, so lending costs it nothing.
 // It only borrows from its approved substitutes.
-pub spec fn is_accounted_for(supply: Supply, outcome: Outcome, days: Int) -> Bool {
+spec fn is_accounted_for(supply: Supply, outcome: Outcome, days: Int) -> Bool {
   outcome.short.size == days
     and days <= lacks_alone(supply).size
     and (every day, missing in outcome.short {
@@ -84,12 +84,12 @@ pub spec fn is_accounted_for(supply: Supply, outcome: Outcome, days: Int) -> Boo
 }
 
 // All that a supply's stock covers on a day had arrived, hadn't expired and hadn't been used.
-pub spec fn is_in_stock(supplies: [Supply], outcomes: [Outcome], at: Int, day: Int) -> Bool {
+spec fn is_in_stock(supplies: [Supply], outcomes: [Outcome], at: Int, day: Int) -> Bool {
   0 <= used(supplies, outcomes, at, day) <= on_hand(stock_on(supplies, outcomes, at, day), day)
 }
 
 // A supply is only left short when none of its substitutes could spare one more unit.
-pub spec fn is_short_as_a_last_resort(
+spec fn is_short_as_a_last_resort(
   supplies: [Supply],
   outcomes: [Outcome],
   at: Int,

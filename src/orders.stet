@@ -10,15 +10,10 @@ import ./units { BadRecord, CountError, Packs, Unit, Units, as_units, counted }
 part proofs/orders
 
 // One part of a split delivery. It has no date if the supplier hasn't committed to one.
-pub data Promise { units: Units, date: Day?, expires: Day = no_expiry }
+data Promise { units: Units, date: Day?, expires: Day = no_expiry }
 
 // The supplier's view of a line. `promises` is for what it doesn't yet count as `delivered`.
-pub data OrderLine {
-  id: LineId,
-  ordered: Units,
-  delivered: Units = 0,
-  promises: List<Promise> = [],
-}
+data OrderLine { id: LineId, ordered: Units, delivered: Units = 0, promises: List<Promise> = [] }
 
 pub type Status =
   | not_booked_in  // The supplier says that it was delivered, but the storeroom has no receipt.
@@ -118,7 +113,7 @@ fn total_received(line: Line, receipts: [Receipt], packs: Packs) -> Units {
 
 // ## Matching receipts by total
 
-pub fn OrderLine.outstanding(self, received: Units) -> List<Incoming> {
+fn OrderLine.outstanding(self, received: Units) -> List<Incoming> {
   spec stale = excess(self) + unrecorded(self, received)
 
   // The harm to rule out is counting on what has come already, whichever promises it was for.

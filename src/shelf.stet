@@ -15,7 +15,7 @@ pub data Batch { left: Units, arrives: Day = 0, expires: Day = no_expiry }
 pub type Shelf { pub readonly batches: List<Batch> }
   claim is_by_expiry(@batches)
 
-pub spec fn is_by_expiry(batches: [Batch]) -> Bool {
+spec fn is_by_expiry(batches: [Batch]) -> Bool {
   every i in 0..batches.size {
     every j in i..batches.size { batches[i].expires <= batches[j].expires }
   }
