@@ -182,7 +182,7 @@ fn OrderLine.outstanding(self, received: Units) -> List<Incoming> {
     }
   }
 
-  prove every last: Day { promised_by(by_date, last) == promised_by(@promises, last) }
+  proof order_is_ignored(by_date, @promises)
   to_come = max(max(@ordered, @delivered) - received, 0)
   parts + @undated_parts(to_come - parts.sum(part => part.units))
 }

@@ -203,6 +203,17 @@ proof fn none_is_later(done: [Promise], day: Day) {
   }
 }
 
+proof fn order_is_ignored(sorted: [Promise], listed: [Promise]) {
+  require is_permutation(sorted, listed)
+  claim every last: Day { promised_by(sorted, last) == promised_by(listed, last) }
+  claim every day: Size {
+    every until: Day {
+      promised_on_and_good(sorted, day, until) == promised_on_and_good(listed, day, until)
+        and promised_by_and_good(sorted, day, until) == promised_by_and_good(listed, day, until)
+    }
+  }
+}
+
 // ## A line as the servers send it
 
 spec fn sum_of(receipts: [Receipt], packs: Packs) -> Int {
