@@ -45,6 +45,7 @@ pub fn find(needs: [Units], short: [Units]) -> List<Shortage> {
 
   var found = List<Shortage>(), is_ongoing = false
   for day, missing in short {
+    // Each shortage so far is a whole run, though the latest may still grow.
     invariant every shortage in found { is_one_run(shortage, needs, short) and shortage.last < day }
     invariant match found.last() {
       none => not is_ongoing
