@@ -28,7 +28,8 @@ None.
 
 ## Other rules
 **Days**
-- Today is the machine's local date, or that of `TZ`. All of today's demand is taken to be still ahead.
+- Today is the machine's local date, or that of `TZ`. `TZ=localtime` is refused, with exit code 2.
+- All of today's demand is taken to be still ahead.
 - Each weekday needs that weekday's average over the weeks that are averaged.
 - A delivery covers the day that it's promised for, and a lot the day that it expires.
 - Demand that goes unmet isn't carried over to the next day.
@@ -36,8 +37,6 @@ None.
   later shortages say "again" in place of their days of cover.
 
 **Deliveries**
-- What's overdue, and what the supplier calls delivered but isn't booked in, covers nothing, and is
-  offered for chasing.
 - Where receipts are matched by their line's total, what the supplier hasn't recorded yet comes off the
   earliest promises from today on. As much of that as an overdue promise would explain is offered for
   chasing, as "may have come already". The line's other deliveries are taken to keep no longer than the
@@ -45,34 +44,27 @@ None.
 - A line's undated units are one part, except that each delivery with an expiry is a part of its own.
 - A delivery that's booked in between the reading of the lots and of the receipts is missed by that run,
   which may warn needlessly. The next run has it.
-- For "Out of stock and on order", anything still to come includes what's undated, what has expired, and
-  what the supplier calls delivered but isn't booked in. A delivery that's due today isn't yet stock.
+- For "Out of stock and on order", a part counts even if it has expired, and a delivery that's due today
+  isn't yet stock.
 
 **Substitutes**
 - A substitute stands in one for one. Approval goes one way, and doesn't pass on to a substitute's own
   substitutes.
 - A substitute's own needs reach to the end of the forecast. So a longer forecast can lend less, and
   show an earlier shortage for the borrower.
-- When supplies compete for a substitute, the earlier day gets it, and then the lower code. This doesn't
-  search for the sharing that would leave the least unmet.
 
 **What to chase**
 - The report's order to chase is the supply's own part that would cover most of the shortage before it
-  expires. Ties go to one that isn't booked in, then the earliest date, then one with no date. A part
-  that's already used up by the shortage's last day, or expires before its first, is never named. Nor is
-  a substitute's, so a shortage can say "none would help, so order more" while an overdue order of its
-  substitute would cover it.
+  expires. Ties go to one that's said to be delivered, then the earliest date, then one with no date. A
+  part that's already used up by the shortage's last day, or expires before its first, is never named.
 - For a later shortage, a part counts only for the units left after what it would cover of the earlier
   shortages that it's named for. It's still printed at its full size.
 - A shortage's dates and size assume that nothing is chased. So chasing a promised part for one shortage
   can leave less for the days after its promised date. The plan allows for that.
-- The plan doesn't count on a part that "may have come already", so it may buy what then comes after all.
-- The longest forecast is 364 days, so a lead time of 364 or 365 reaches past it whatever `--weeks` is.
 
 **The servers**
-- One bad record stops the whole report. Besides those that README.md gives, a record is bad if it has a
-  negative quantity, a pack of unknown size or more than a trillion items, or if it's a receipt that
-  doesn't name exactly the order that was asked for.
+- Besides those that README.md gives, a record is bad if it has a negative quantity, a pack of unknown size
+  or more than a trillion items, or if it's a receipt that doesn't name exactly the order that was asked for.
 - A record is also bad if its id isn't text, or if its list has already had that id, item code or order
   line. Each order's receipts are a list of their own, so a receipt's id may come again under another
   order. A delivery's id that's repeated on a line is refused even if the line's code isn't an item.

@@ -11,12 +11,19 @@ STOREROOM = Records(
         {"code": "GLV-M", "name": "Gloves, M", "per_box": 100, "per_case": 1000, "substitutes": ["GLV-L"]},
         {"code": "GLV-L", "name": "Gloves, L", "per_box": 100},
         {"code": "IV-1", "name": "IV tubing", "per_case": 50},
+        {"code": "DRS-1", "name": "Dressings", "per_box": 20, "lead_days": 7},
     ],
-    usage=daily_usage("GLV-M", 200) + daily_usage("GLV-L", 50) + daily_usage("IV-1", 10),
+    usage=[
+        *daily_usage("GLV-M", 200),
+        *daily_usage("GLV-L", 50),
+        *daily_usage("IV-1", 10),
+        *daily_usage("DRS-1", 12),
+    ],
     lots=[
         {"id": "1", "item": "GLV-M", "quantity": 1, "unit": "case"},
         {"id": "2", "item": "GLV-L", "quantity": 10, "unit": "box"},
         {"id": "3", "item": "IV-1", "quantity": 4, "unit": "case", "expires": day(10)},
+        {"id": "4", "item": "DRS-1", "quantity": 6, "unit": "box"},
     ],
     open_lines=[
         {

@@ -4,8 +4,10 @@
 # supply with very many old codes, and on one with very many shortages.
 import os
 import pathlib
+import re
 import sys
 import time
+from datetime import date
 
 PROJECT = pathlib.Path(__file__).resolve().parent.parent
 sys.path.insert(0, str(PROJECT / "example"))
@@ -34,15 +36,28 @@ def plan(scene, records, *arguments):
 
 def small_storeroom():
     assert report("the sample", demo.STOREROOM, "--weeks", "2") == [
-        f"From {day(0)} through {day(13)}, 2 of 3 supplies will run short.",
+        f"From {day(0)} through {day(13)}, 3 of 4 supplies will run short.",
         "",
         "Short from Through Days of cover Supply Short by Order to chase",
         f"{day(6)} {day(8)} 6 GLV-M Gloves, M 500 PO-81 line 1: 2,000 promised for {day(9)}",
+        f"{day(10)} {day(13)} 10 DRS-1 Dressings 48 none would help, so order more",
         f"{day(11)} {day(13)} 11 IV-1 IV tubing 30 PO-84 line 2: 100 with no promised date",
         "",
         "Substitute from Through Supply Items Covered by",
         f"{day(5)} {day(6)} GLV-M Gloves, M 300 GLV-L Gloves, L",
     ]
+
+
+# README.md shows what the sample printed on one day, so its dates are moved to begin today.
+def readme_example():
+    readme = (PROJECT / "README.md").read_text()
+    arguments = re.search(r"python3 example/demo.py tmp/main (.*)", readme)[1].split()
+    shown = re.search(r"```text\n(From (\S+) .*?)```", readme, re.DOTALL)
+    then = date.fromisoformat(shown[2])
+    expected = re.sub(r"\d{4}-\d\d-\d\d", lambda old: day((date.fromisoformat(old[0]) - then).days), shown[1])
+
+    run = servers.run(demo.STOREROOM, [os.environ["PROGRAM"], *arguments], capture_output=True, text=True)
+    assert (run.returncode, run.stdout) == (1, expected), run
 
 
 # Half of the supplies have no stock, and ask three of the others for a loan on every day of the year.
@@ -164,6 +179,7 @@ def many_shortages(count=250_000):
 
 
 small_storeroom()
+readme_example()
 large_storeroom()
 long_order_line()
 long_plan()
