@@ -45,5 +45,7 @@ fn is_overpromised(line: LineTotals) -> Bool {
 }
 
 fn overpromised_lines(inventory: Inventory) -> List<Text> {
-  inventory.lines.filter(is_overpromised).map(line => copy line.id).sorted().map(id => "{id}")
+  var named = inventory.lines.filter(is_overpromised)
+  named.sort_with((a, b) => a.id < b.id)
+  named.map(line => "{line.id}")
 }

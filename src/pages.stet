@@ -75,8 +75,7 @@ pub fn read_all<T: Json + Owned, Id: Json + Owned + Copy + Key + Shown>(
       }
 
       id = id_of(record)
-      if ids.has(id) { fail wording.repeated("{id}") }
-      ids.add(id)
+      if not ids.add(id) { fail wording.repeated("{id}") }
       records.push(record)
     }
 

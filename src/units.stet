@@ -47,8 +47,8 @@ pub fn Packs.for_ordering(self) -> (Unit, PackSize) {
 
 pub fn add(a: Units, b: Units) -> Units { Units.of(a + b) else fail CountError.too_many }
 
-// What the claims mean by a record's quantity.
-// One whose pack has no size, or that's over the limit, is refused before this matters.
+// What the claims mean by a record's quantity. One whose pack has no size, or that's over the
+// limit, is refused before this matters.
 pub spec fn counted(packs: Packs, quantity: Units, unit: Unit) -> Units {
   as_units(match unit {
     :each => quantity
